@@ -1,4 +1,5 @@
 import ./clock { QuietHours, TimeOfDay }
+import ./protocol { Ticket }
 
 // Returns a time such as "21:00" on the first day.
 pub fn at(time: Str) -> Moment {
@@ -8,3 +9,6 @@ pub fn at(time: Str) -> Moment {
 pub fn hours(text: Str) -> QuietHours {
   QuietHours.read(text) else panic("a test's quiet hours are valid")
 }
+
+// Returns worker 0's ticket for this follower.
+pub fn ticket(portion: Size, follower: Size) -> Ticket { Ticket { worker: 0, portion, follower } }

@@ -1,0 +1,80 @@
+// An inbox node keeps the mailboxes of some followers, and has the last word on every delivery.
+// All of its state is durable.
+import ./clock { QuietHours, is_quiet }
+import ./protocol { Follower, PortionId, Ticket, Verdict }
+
+pub data Delivery { ticket: Ticket, at: Moment }
+
+pub type Mailbox {
+  pub readonly quiet: QuietHours?,
+  pub readonly has_opted_out: Bool = false,
+  pub readonly delivery: Delivery? = none,
+  pub readonly closed_through: PortionId = 0,  // Tickets up to this portion are refused.
+}
+  // The announcement never arrives in quiet hours.
+  claim if @delivery is some(delivery) { not is_quiet(@quiet, delivery.at) }
+  claim every method { @follows(old self) }
+
+// The ways that a mailbox may change.
+pub spec fn Mailbox.follows(self, before: Mailbox) -> Bool {
+  // Nothing arrives after the first delivery, or after an opt-out.
+  (if before.delivery is not none or before.has_opted_out { @delivery == before.delivery })
+    and (if before.has_opted_out { @has_opted_out })
+    and @quiet == before.quiet
+    and @closed_through >= before.closed_through
+}
+
+// Returns why this ticket can never be accepted from now on, or none if it still could be.
+pub fn Mailbox.verdict(self, ticket: Ticket) -> Verdict? {
+  if @delivery is not none { return :delivered }
+  if @has_opted_out { return :opted_out }
+  if ticket.portion <= @closed_through { :closed } else { none }
+}
+
+fn Mailbox.close(edit self, ticket: Ticket) {
+  @closed_through = max(@closed_through, ticket.portion)
+}
+
+fn Mailbox.offer(edit self, ticket: Ticket, now: Moment) -> Verdict {
+  if @verdict(ticket) is some(verdict) { return verdict }
+  if is_quiet(@quiet, now) {
+    // This answer frees the share, so a copy of the offer mustn't get in after the follower wakes.
+    @close(ticket)
+    return :asleep
+  }
+
+  @delivery = Delivery { ticket, at: now }
+  :delivered
+}
+
+fn Mailbox.check(edit self, ticket: Ticket) -> Verdict {
+  if @verdict(ticket) is some(verdict) { return verdict }
+
+  // The offer may still be on its way, so "it didn't arrive" has to be made to stay true.
+  @close(ticket)
+  :closed
+}
+
+fn Mailbox.opt_out(edit self) { @has_opted_out = true }
+
+pub type Inbox { pub readonly mailboxes: Map<Follower, Mailbox> = Map() }
+
+pub fn Inbox.new() -> Inbox { Inbox {} }
+
+pub fn Inbox.add_mailbox(edit self, follower: Follower, quiet: QuietHours?) {
+  require not @mailboxes.has(follower)
+
+  @mailboxes[follower] = Mailbox { quiet }
+}
+
+// A worker asks to deliver the announcement.
+pub fn Inbox.offer(edit self, ticket: Ticket, now: Moment) -> Verdict {
+  @mailboxes[ticket.follower].offer(ticket, now)
+}
+
+// The coordinator asks what became of an uncertain send.
+pub fn Inbox.check(edit self, ticket: Ticket) -> Verdict {
+  @mailboxes[ticket.follower].check(ticket)
+}
+
+pub fn Inbox.opt_out(edit self, follower: Follower) { @mailboxes[follower].opt_out() }

@@ -1,0 +1,45 @@
+import ./helpers { at, hours, ticket }
+
+fn night_inbox() -> Inbox {
+  var inbox = Inbox()
+  inbox.add_mailbox(7, hours("21:00-08:00"))
+  inbox
+}
+
+test "only the first offer is delivered" {
+  var inbox = night_inbox()
+  expect inbox.offer(ticket(1, 7), at("12:00")) == :delivered
+  expect inbox.offer(ticket(each(1, 2), 7), at(each("13:00", "22:00"))) == :delivered
+  expect inbox.mailboxes[7].delivery == Delivery { ticket: ticket(1, 7), at: at("12:00") }
+}
+
+test "an offer refused in quiet hours stays refused, but a new ticket works in the morning" {
+  var inbox = night_inbox()
+  expect inbox.offer(ticket(1, 7), at("07:59")) == :asleep
+  expect inbox.offer(ticket(1, 7), at("08:00")) == :closed
+  expect inbox.mailboxes[7].delivery is none
+  expect inbox.offer(ticket(2, 7), at("08:00")) == :delivered
+}
+
+test "nothing is delivered after an opt-out" {
+  var inbox = night_inbox()
+  inbox.opt_out(7)
+  expect inbox.offer(ticket(1, 7), at(each("12:00", "22:00"))) == :opted_out
+  expect inbox.check(ticket(1, 7)) == :opted_out
+  expect inbox.mailboxes[7].delivery is none
+}
+
+test "a delivery still counts after an opt-out" {
+  var inbox = night_inbox()
+  _ = inbox.offer(ticket(1, 7), at("12:00"))
+  inbox.opt_out(7)
+  expect inbox.check(ticket(1, 7)) == :delivered
+}
+
+test "a check shuts out the offer that it overtook, and a stale check reopens nothing" {
+  var inbox = night_inbox()
+  expect inbox.check(ticket(2, 7)) == :closed
+  expect inbox.check(ticket(1, 7)) == :closed
+  expect inbox.offer(ticket(2, 7), at("12:00")) == :closed
+  expect inbox.offer(ticket(3, 7), at("12:00")) == :delivered
+}
