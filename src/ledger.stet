@@ -1,0 +1,80 @@
+// The coordinator's record of where each follower stands, and of who holds each unit of the cap.
+import ./protocol { Follower, Ticket }
+
+pub type Status = waiting | held(Ticket) | delivered | opted_out
+
+// What can become of a held ticket.
+pub table Ending | status: Status {
+  delivered      | :delivered
+  opted_out      | :opted_out
+  unused         | :waiting
+}
+
+pub type Ledger {
+  pub readonly cap: Size,
+  pub readonly statuses: List<Status>,
+  pub readonly waiting: Size,
+  pub readonly held: Size = 0,
+  pub readonly delivered: Size = 0,
+}
+  // Deliveries and the shares that are out never add up to more than the cap.
+  claim @delivered + @held <= @cap
+  claim @waiting == @statuses.count(status => status is :waiting)
+  claim @held == @statuses.count(status => status is :held(_))
+  claim @delivered == @statuses.count(status => status is :delivered)
+
+pub fn Ledger.new(followers: Size, cap: Size) -> Ledger {
+  Ledger { cap, statuses: List.filled(followers, Status.waiting), waiting: followers }
+}
+
+pub fn Ledger.has_room(self) -> Bool { @delivered + @held < @cap }
+
+pub fn Ledger.holds(self, ticket: Ticket) -> Bool {
+  @statuses.get(ticket.follower) == Status.held(ticket)
+}
+
+// Takes one unit of the cap for this ticket.
+pub fn Ledger.reserve(edit self, ticket: Ticket) {
+  require @has_room(), @statuses.get(ticket.follower) == Status.waiting
+
+  @statuses[ticket.follower] = :held(ticket)
+  @waiting -= 1
+  @held += 1
+}
+
+// Returns false and changes nothing if the ticket isn't held, as when the news is a stale copy.
+pub fn Ledger.settle(edit self, ticket: Ticket, ending: Ending) -> Bool {
+  if not @holds(ticket) { return false }
+  @statuses[ticket.follower] = ending.status
+  @held -= 1
+  match ending {
+    :delivered => @delivered += 1
+    :unused => @waiting += 1
+    :opted_out => {}
+  }
+
+  true
+}
+
+pub fn Ledger.is_finished(self) -> Bool { @held == 0 and (@waiting == 0 or @delivered == @cap) }
+
+// A follower's line in the final account.
+pub table Outcome | label: Str {
+  delivered       | "delivered"
+  opted_out       | "opted out"
+  over_cap        | "over the cap"
+}
+
+pub fn Ledger.outcome(self, follower: Follower) -> Outcome {
+  require @is_finished(), follower < @statuses.size
+
+  // Nobody is left out while the cap has room.
+  claim if result == :over_cap { @delivered == @cap }
+
+  match @statuses[follower] {
+    :delivered => :delivered
+    :opted_out => :opted_out
+    :waiting => :over_cap
+    :held(_) => panic("a finished ledger holds no tickets")
+  }
+}
