@@ -1,0 +1,79 @@
+import ./helpers { at, hours, ticket }
+
+const noon = at("12:00")
+
+// There are five followers, in portions of two. Follower 1 sleeps until 13:00.
+fn five_followers(cap: Size) -> Coordinator {
+  Coordinator([none, hours("11:00-13:00"), none, none, none], cap, portion_size: 2)
+}
+
+fn Coordinator.hear(
+  edit self,
+  worker: WorkerId,
+  portion: PortionId = 0,
+  progress: List<(Follower, Progress)> = [],
+  now: Moment = noon,
+) -> Message {
+  @on_report(Report { worker, portion, progress: Map.of_pairs(progress) }, now)
+}
+
+fn granted(reply: Message) -> List<Follower> {
+  if reply is :grant(grant) { grant.recipients.map(recipient => recipient.follower) } else { [] }
+}
+
+fn Coordinator.checks(edit self, now: Moment) -> List<Follower> {
+  var followers = List<Follower>()
+  while @due() is some(due) and due <= now {
+    if @step(now) is some(checked) { followers.push(checked.follower) }
+  }
+
+  followers.sorted()
+}
+
+test "portions go out in list order until the cap is all lent" {
+  var coordinator = five_followers(cap: 3)
+  expect granted(coordinator.hear(0)) == [0, 1]
+  expect granted(coordinator.hear(1)) == [2]
+  expect coordinator.hear(2) == :rest(2, noon + poll_time)
+}
+
+test "a lost grant is sent again" {
+  var coordinator = five_followers(cap: 5)
+  first = coordinator.hear(0)
+  expect coordinator.hear(0) == first and coordinator.ledger.held == 2
+}
+
+test "a slow worker steps aside, and its leftovers go to the next one" {
+  var coordinator = five_followers(cap: 5)
+  _ = coordinator.hear(0)
+  expect coordinator.hear(0, 1, [(0, :unsent), (1, :set_aside)]) == :rest(0, noon + step_aside_time)
+  expect granted(coordinator.hear(1)) == [0, 2]
+}
+
+test "workers rest until the last sleeper wakes, and are then dismissed" {
+  var coordinator = Coordinator([hours("11:00-13:00")], cap: 1, portion_size: 2)
+  _ = coordinator.hear(0)
+  expect coordinator.hear(0, 1, [(0, :set_aside)]) == :rest(0, at("13:00"))
+  expect granted(coordinator.hear(0, 1, now: at("13:00"))) == [0]
+  expect coordinator.hear(0, 2, [(0, :answered(:delivered))], at("13:00")) == :dismiss(0)
+}
+
+test "a silent worker's tickets hold their share until the inboxes answer" {
+  var coordinator = five_followers(cap: 2)
+  _ = coordinator.hear(0)
+  expect coordinator.checks(noon + 1s) == []
+  later = noon + 1m
+  expect coordinator.checks(later) == [0, 1]
+  expect coordinator.hear(1, now: later) == :rest(1, later + poll_time)
+
+  coordinator.on_finding(ticket(1, 0), :closed, later)
+  expect coordinator.checks(later + retry_time) == [1]
+  expect granted(coordinator.hear(1, now: later)) == [0]
+}
+
+test "a worker that comes back from a crash has its tickets checked at once" {
+  var coordinator = five_followers(cap: 5)
+  _ = coordinator.hear(0)
+  expect granted(coordinator.hear(0, 1)) == [2, 3]
+  expect coordinator.checks(noon) == [0, 1]
+}
