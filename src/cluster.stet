@@ -1,0 +1,107 @@
+// All the nodes, and the messages between them. This has no clock and makes no choices. Whoever
+// drives it says what happens next, and may deliver a message late, many times or never.
+import ./clock { QuietHours }
+import ./coordinator { Coordinator, PortionSize }
+import ./inbox { Delivery, Inbox }
+import ./protocol { Follower, Message, WorkerId }
+import ./worker { Worker }
+
+pub type MessageId = Size
+pub type NodeCount = Size where it >= 1
+pub type Node = coordinator | worker(WorkerId) | inbox(Size)
+pub data Layout { workers: NodeCount, inboxes: NodeCount, portion_size: PortionSize }
+
+pub type Cluster {
+  pub readonly coordinator: Coordinator,
+  pub readonly workers: List<Worker>,
+  pub readonly inboxes: List<Inbox>,
+  pub readonly in_flight: Map<MessageId, Message> = Map(),
+  pub readonly messages_sent: Size = 0,
+}
+
+// `quiet` has an item for each follower.
+pub fn Cluster.new(quiet: [QuietHours?], cap: Size, layout: Layout, now: Moment) -> Cluster {
+  var inboxes = List.filled(layout.inboxes, Inbox())
+  for follower, hours in quiet {
+    inboxes[follower % layout.inboxes].add_mailbox(follower, hours)
+  }
+
+  Cluster {
+    coordinator: Coordinator(quiet, cap, layout.portion_size),
+    workers: List.filled_by(layout.workers, id => Worker(id, now)),
+    inboxes,
+  }
+}
+
+// The inbox node that keeps this follower's mailbox.
+pub fn Cluster.home(self, follower: Follower) -> Size { follower % @inboxes.size }
+
+pub fn Cluster.delivery(self, follower: Follower) -> Delivery? {
+  @inboxes[@home(follower)].mailboxes[follower].delivery
+}
+
+// Returns a message's sender and receiver.
+pub fn Cluster.route(self, message: Message) -> (Node, Node) {
+  match message {
+    :report(report) => (:worker(report.worker), :coordinator)
+    :grant(grant) => (:coordinator, :worker(grant.worker))
+    :rest(worker, _) | :dismiss(worker) => (:coordinator, :worker(worker))
+    :offer(ticket) => (:worker(ticket.worker), :inbox(@home(ticket.follower)))
+    :receipt(ticket, _) => (:inbox(@home(ticket.follower)), :worker(ticket.worker))
+    :check(ticket) => (:coordinator, :inbox(@home(ticket.follower)))
+    :finding(ticket, _) => (:inbox(@home(ticket.follower)), :coordinator)
+  }
+}
+
+fn Cluster.send(edit self, take message: Message) -> MessageId {
+  id = @messages_sent
+  @in_flight[id] = message
+  @messages_sent += 1
+  id
+}
+
+// This and the next two return the message that the node sent, if any.
+pub fn Cluster.step_worker(edit self, worker: WorkerId, now: Moment) -> MessageId? {
+  message = try @workers[worker].step(now)
+  @send(message)
+}
+
+pub fn Cluster.step_coordinator(edit self, now: Moment) -> MessageId? {
+  ticket = try @coordinator.step(now)
+  @send(:check(ticket))
+}
+
+// Hands a copy of a message to its receiver. It stays in flight until it's discarded.
+pub fn Cluster.deliver(edit self, id: MessageId, now: Moment) -> MessageId? {
+  match @in_flight[id] {
+    :report(report) => {
+      reply = @coordinator.on_report(report, now)
+      return @send(reply)
+    }
+    :offer(ticket) => {
+      verdict = @inboxes[@home(ticket.follower)].offer(ticket, now)
+      return @send(:receipt(ticket, verdict))
+    }
+    :check(ticket) => {
+      verdict = @inboxes[@home(ticket.follower)].check(ticket)
+      return @send(:finding(ticket, verdict))
+    }
+    :finding(ticket, verdict) => @coordinator.on_finding(ticket, verdict, now)
+    :grant(grant) => @workers[grant.worker].on_grant(grant, now)
+    :receipt(ticket, verdict) => @workers[ticket.worker].on_receipt(ticket, verdict)
+    :rest(worker, until) => @workers[worker].on_rest(until)
+    :dismiss(worker) => @workers[worker].on_dismiss()
+  }
+
+  none
+}
+
+pub fn Cluster.discard(edit self, id: MessageId) { @in_flight.swap_remove(id) }
+
+pub fn Cluster.crash(edit self, worker: WorkerId, back_at: Moment) {
+  @workers[worker].crash(back_at)
+}
+
+pub fn Cluster.opt_out(edit self, follower: Follower) {
+  @inboxes[@home(follower)].opt_out(follower)
+}
