@@ -1,0 +1,76 @@
+// Reads a campaign, and merges its overlapping lists into one audience.
+import json { Json }
+import ./clock { QuietHours, TimeOfDay }
+
+pub type Name = Text where is_name(it), "must be a name, with no control characters"
+
+fn is_name(text: Str) -> Bool {
+  not text.is_empty() and not text.chars.any(c => c.is_unsafe_to_print())
+}
+
+// A campaign as it's written.
+pub data Form {
+  starts_at: TimeOfDay,
+  cap: Size,
+  lists: Map<Text, List<Name>>,
+  quiet_hours: Map<Text, QuietHours> = Map(),
+  opt_outs: Map<Text, Size> = Map(),  // In seconds after the start.
+}
+
+pub Form is Json
+
+pub data Person { quiet: QuietHours? = none, opts_out_at: Moment? = none }
+
+pub data Campaign {
+  starts_at: Moment,
+  cap: Size,
+  audience: Map<Text, Person>,  // A person's position here is their number as a `Follower`.
+  listings: Size,               // The lists' total length.
+}
+
+pub data NotListed { field: Text, name: Text }
+
+pub NotListed is Shown {
+  fn text(self) -> Text { "{@field} names {json.quote(@name)}, who isn't on any list" }
+}
+
+fn merge(lists: Map<Text, List<Name>>) -> Map<Text, Person> {
+  // The audience has everyone who is on a list, and nobody else.
+  claim every _, list in lists {
+    every name in list { result.has(name) }
+  }
+
+  claim every name, _ in result {
+    any _, list in lists {
+      any listed in list { listed == name }
+    }
+  }
+
+  var audience = Map<Text, Person>()
+  for _, list in lists {
+    for name in list { audience[name] = Person {} }
+  }
+
+  audience
+}
+
+pub fn Campaign.of(form: Form) -> Campaign {
+  starts_at = form.starts_at.on_first_day()
+  var audience = merge(form.lists), listings = 0
+  for _, list in form.lists { listings += list.size }
+
+  // Skipping an unknown name could hide a typo, and then disturb the person that it meant.
+  for name, hours in form.quiet_hours {
+    edit person = audience.get(name) else fail NotListed { field: "quiet_hours", name }
+    person.quiet = hours
+  }
+
+  for name, seconds in form.opt_outs {
+    edit person = audience.get(name) else fail NotListed { field: "opt_outs", name }
+    person.opts_out_at = starts_at + Duration.from_seconds(seconds)
+  }
+
+  Campaign { starts_at, cap: form.cap, audience, listings }
+}
+
+pub fn Campaign.read(source: [u8]) -> Campaign { Campaign.of(json.decode_strict<Form>(source)) }

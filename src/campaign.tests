@@ -1,0 +1,40 @@
+import ./helpers { at, hours }
+
+fn read_with(fields: Str) -> Campaign {
+  Campaign.read(`{"starts_at": "20:00", "cap": 2, ` + fields + "}")
+}
+
+test "a person on several lists is in the audience once, at their first place" {
+  campaign =
+    read_with(`"lists": {"vip": ["서연", "민준", "서연"], "all": ["지우", "민준"], "new": []}`)
+  expect campaign.audience.keys() == ["서연", "민준", "지우"] and campaign.listings == 5
+}
+
+test "quiet hours and opt-outs go to the people that they name" {
+  campaign = read_with(
+    `"lists": {"all": ["a", "b"]}, "quiet_hours": {"b": "21:00-08:00"}, "opt_outs": {"a": 60}`
+  )
+  expect campaign.audience["a"] == Person { opts_out_at: at("20:01") }
+  expect campaign.audience["b"] == Person { quiet: hours("21:00-08:00") }
+}
+
+test "a setting for someone who isn't listed is refused" {
+  expect read_with(`"lists": {"all": ["a"]}, "opt_outs": {"A": 0}`) fails NotListed { .. }
+  expect read_with(`"lists": {}, "quiet_hours": {"a": "21:00-08:00"}`) fails NotListed { .. }
+}
+
+test "a misspelled, repeated or malformed field is refused" {
+  fields = each(
+    `"lists": {"all": ["a"]}, "optouts": {"a": 0}`,
+    `"lists": {"all": ["a"], "all": ["b"]}`,
+    `"lists": {"all": ["a"]}, "opt_outs": {"a": 0, "a": 99}`,
+    `"lists": {"all": ["a"]}, "opt_outs": {"a": 0}, "opt_outs": {}`,
+    `"lists": {"all": ["a"]}, "opt_outs": {"a": -1}`,
+    `"lists": {"all": ["a"]}, "quiet_hours": {"a": "9-17"}`,
+    `"lists": {"all": [""]}`,
+    `"lists": {"all": ["a\nb"]}`,
+    `"lists": {"all": ["a\tb"]}`,
+    `"lists": {"all": ["a\u001b"]}`,
+  )
+  expect read_with(fields) fails json.Error { .. }
+}
