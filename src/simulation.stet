@@ -1,0 +1,203 @@
+// Runs a campaign on a cluster in simulated time. The same seed always gives the same run.
+import random
+import ./campaign { Campaign }
+import ./cluster { Cluster, Layout, MessageId, Node }
+import ./network { Faults, Network, roll, time_between }
+import ./protocol { Follower, Message, PortionId, WorkerId, send_time }
+
+const slow_send_time = 20 * send_time
+
+type Event =
+  | arrival(MessageId, is_last_copy: Bool)
+  | worker_alarm(WorkerId)
+  | coordinator_alarm
+  | slowdown(WorkerId)
+  | crash(WorkerId, PortionId)
+  | opt_out(Follower)
+
+data Appointment { at: Moment, order: Size, event: Event }
+
+fn comes_before(a: Appointment, b: Appointment) -> Bool {
+  a.at < b.at or (a.at == b.at and a.order < b.order)
+}
+
+// The computer that a worker runs on.
+data Machine { alarm: Moment? = none, pace: Duration = send_time, free_at: Moment, up_at: Moment }
+
+pub type Happening =
+  | received(Message)
+  | lost(Message)
+  | slowed(WorkerId)
+  | crashed(WorkerId)
+  | opted_out(Follower)
+
+pub data Mishaps { lost: Size = 0, slowdowns: Size = 0, crashes: Size = 0 }
+
+pub type Simulation {
+  pub readonly cluster: Cluster,
+  pub readonly now: Moment,
+  pub readonly finished_at: Moment? = none,
+  pub readonly mishaps: Mishaps = Mishaps {},
+  faults: Faults,
+  network: Network,
+  rng: random.Rng,
+  machines: List<Machine>,
+  coordinator_alarm: Moment? = none,
+  agenda: Heap<Appointment> = Heap(),
+  appointments_made: Size = 0,
+}
+
+pub fn Simulation.new(campaign: Campaign, layout: Layout, faults: Faults, seed: u64) -> Simulation {
+  now = campaign.starts_at
+  people = campaign.audience.values()
+  var rng = random.new(seed)
+  var simulation = Simulation {
+    cluster: Cluster(people.map(person => person.quiet), campaign.cap, layout, now),
+    now,
+    faults,
+    network: Network(faults, rng.next()),
+    rng,
+    machines: List.filled(layout.workers, Machine { free_at: now, up_at: now }),
+  }
+
+  for follower, person in people {
+    if person.opts_out_at is some(time) { simulation.schedule(time, :opt_out(follower)) }
+  }
+
+  for worker in 0..layout.workers { simulation.set_worker_alarm(worker) }
+  simulation
+}
+
+fn Simulation.schedule(edit self, at: Moment, event: Event) {
+  @agenda.push(Appointment { at, order: @appointments_made, event }, comes_before)
+  @appointments_made += 1
+}
+
+// An alarm that has been replaced stays on the agenda, and is ignored when its time comes.
+fn Simulation.set_worker_alarm(edit self, worker: WorkerId) {
+  due = @cluster.workers[worker].due() else return
+  at = max(max(due, @now), @machines[worker].free_at)
+  if @machines[worker].alarm is some(alarm) and alarm <= at { return }
+  @machines[worker].alarm = at
+  @schedule(at, :worker_alarm(worker))
+}
+
+fn Simulation.set_coordinator_alarm(edit self) {
+  at = max(@cluster.coordinator.due() else return, @now)
+  if @coordinator_alarm is some(alarm) and alarm <= at { return }
+  @coordinator_alarm = at
+  @schedule(at, :coordinator_alarm)
+}
+
+fn Simulation.launch(edit self, sent: MessageId?) {
+  id = sent else return
+  (time, copy_time) = @network.plan_trip()
+  @schedule(@now + time, :arrival(id, is_last_copy: copy_time is none))
+  if copy_time is some(later) { @schedule(@now + later, :arrival(id, is_last_copy: true)) }
+}
+
+fn Simulation.ring_worker(edit self, worker: WorkerId) {
+  if @machines[worker].alarm != @now { return }
+  @machines[worker].alarm = none
+  sent = @cluster.step_worker(worker, @now)
+  if sent is not none { @machines[worker].free_at = @now + @machines[worker].pace }
+  @launch(sent)
+  @set_worker_alarm(worker)
+}
+
+fn Simulation.ring_coordinator(edit self) {
+  if @coordinator_alarm != @now { return }
+  @coordinator_alarm = none
+  @launch(@cluster.step_coordinator(@now))
+  @set_coordinator_alarm()
+}
+
+// Decides what goes wrong in the portion that a worker has just taken.
+fn Simulation.plan_portion(edit self, worker: WorkerId, recipients: Size) {
+  @machines[worker].pace = send_time
+  if roll(edit @rng, @faults.slowdowns) { @schedule(@now, :slowdown(worker)) }
+  if roll(edit @rng, @faults.crashes) {
+    at = @now + time_between(edit @rng, 0s, send_time * recipients)
+    @schedule(at, :crash(worker, @cluster.workers[worker].portion))
+  }
+}
+
+fn Simulation.is_down(self, node: Node) -> Bool {
+  node is :worker(worker) and @now < @machines[worker].up_at
+}
+
+fn Simulation.arrive(edit self, id: MessageId) -> Happening {
+  message = copy @cluster.in_flight[id]
+  (from, to) = @cluster.route(message)
+  if @network.drops(from, to, @now) or @is_down(to) {
+    @mishaps.lost += 1
+    return :lost(message)
+  }
+
+  match to {
+    :inbox(_) => @launch(@cluster.deliver(id, @now))
+    :coordinator => {
+      @launch(@cluster.deliver(id, @now))
+      @set_coordinator_alarm()
+    }
+    :worker(worker) => {
+      portion = @cluster.workers[worker].portion
+      @launch(@cluster.deliver(id, @now))
+      if message is :grant(grant) and @cluster.workers[worker].portion != portion {
+        @plan_portion(worker, grant.recipients.size)
+      }
+
+      @set_worker_alarm(worker)
+    }
+  }
+
+  :received(message)
+}
+
+fn Simulation.crash(edit self, worker: WorkerId, portion: PortionId) -> Happening? {
+  if @cluster.workers[worker].portion != portion or not @cluster.workers[worker].is_sending() {
+    return none
+  }
+
+  up_at = @now + time_between(edit @rng, 1s, 30s)
+  @machines[worker] = Machine { free_at: up_at, up_at }
+  @cluster.crash(worker, back_at: up_at)
+  @set_worker_alarm(worker)
+  @mishaps.crashes += 1
+  :crashed(worker)
+}
+
+fn Simulation.handle(edit self, event: Event) -> Happening? {
+  match event {
+    :arrival(id, is_last_copy) => {
+      happening = @arrive(id)
+      if is_last_copy { @cluster.discard(id) }
+      return happening
+    }
+    :worker_alarm(worker) => @ring_worker(worker)
+    :coordinator_alarm => @ring_coordinator()
+    :slowdown(worker) => {
+      @machines[worker].pace = slow_send_time
+      @mishaps.slowdowns += 1
+      return :slowed(worker)
+    }
+    :crash(worker, portion) => return @crash(worker, portion)
+    :opt_out(follower) => {
+      @cluster.opt_out(follower)
+      return :opted_out(follower)
+    }
+  }
+
+  none
+}
+
+// Runs until something happens. Returns none once every node has stopped and the network is empty,
+// so stray messages get their chance to do harm after the campaign has finished.
+pub fn Simulation.next(edit self) -> Happening? {
+  loop {
+    if @finished_at is none and @cluster.coordinator.ledger.is_finished() { @finished_at = @now }
+    appointment = try @agenda.pop(comes_before)
+    @now = appointment.at
+    if @handle(appointment.event) is some(happening) { return happening }
+  }
+}

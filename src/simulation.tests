@@ -1,0 +1,141 @@
+import ./campaign { Person }
+import ./clock { QuietHours }
+import ./helpers { at, hours }
+
+const start = at("20:59") + 59s
+
+// A portion has to be this large for a slow worker to run out of time.
+const small = Layout { workers: 3, inboxes: 2, portion_size: 20 }
+
+const storm = Faults {
+  loss: 20,
+  duplicates: 20,
+  delays: 20,
+  outages: 20,
+  slowdowns: 30,
+  crashes: 30,
+}
+
+// These quiet hours begin or end while the campaign is busy. The minutes are counted from midnight.
+table Habit    | quiet: Str?   | from: Int | to: Int {
+  sleepless    | none          | 0         | 0
+  early_night  | "21:00-08:00" | 1260      | 480
+  evening_nap  | "20:00-21:00" | 1200      | 1260
+  short_nap    | "21:00-21:01" | 1260      | 1261
+  seldom_awake | "09:01-09:00" | 541       | 540
+}
+
+data Subject { habit: Habit, opts_out_after: u8? }
+
+fn Subject.opts_out_at(self) -> Moment? { start + 100ms * Int(try @opts_out_after) }
+
+fn Subject.is_asleep(self, now: Moment) -> Bool {
+  var minute = @habit.from
+  while minute != @habit.to {
+    if minute == now.seconds() / 60 % 1440 { return true }
+    minute = (minute + 1) % 1440
+  }
+
+  false
+}
+
+fn campaign_of(subjects: [Subject], cap: Size) -> Campaign {
+  var audience = Map<Text, Person>()
+  for number, subject in subjects {
+    quiet: QuietHours? = subject.habit.quiet.map(text => hours(text))
+    audience["{number}"] = Person { quiet, opts_out_at: subject.opts_out_at() }
+  }
+
+  Campaign { starts_at: start, cap, audience, listings: subjects.size }
+}
+
+// Runs to the end, and judges by what the inboxes hold.
+fn run_and_audit(
+  subjects: [Subject],
+  cap: Size,
+  layout: Layout,
+  faults: Faults,
+  seed: u64,
+) -> Simulation {
+  var simulation = Simulation(campaign_of(subjects, cap), layout, faults, seed)
+  var arrivals = Map<Follower, Moment>()
+  while simulation.next() is some(happening) {
+    :received(:offer(ticket)) = happening else continue
+    delivery = simulation.cluster.delivery(ticket.follower) else continue
+    expect delivery.at == arrivals.get_or_insert(ticket.follower, simulation.now)
+    expect arrivals.size <= cap
+  }
+
+  finished_at = simulation.finished_at else panic("the campaign never finished")
+  expect simulation.cluster.in_flight.is_empty()
+  for follower, subject in subjects {
+    match simulation.cluster.coordinator.ledger.outcome(follower) {
+      :delivered => {
+        arrival = arrivals[follower]
+        expect arrival <= finished_at and not subject.is_asleep(arrival)
+        if subject.opts_out_at() is some(time) { expect arrival < time }
+      }
+      :opted_out => {
+        expect not arrivals.has(follower)
+        expect subject.opts_out_at() is some(time) and time <= finished_at
+      }
+      :over_cap => expect not arrivals.has(follower) and arrivals.size == cap
+    }
+  }
+
+  simulation
+}
+
+fn crowd(size: Size) -> List<Subject> {
+  List.filled_by(size, number => Subject {
+    habit: Habit.all[number % Habit.all.size],
+    opts_out_after: if number % 7 == 0 { u8(number % 256) } else { none },
+  })
+}
+
+type Few = Int where 1 <= it <= 4
+type Several = Int where 1 <= it <= 30
+
+test "any campaign finishes and keeps the rules, in calm or storm" (
+  subjects: List<Subject>,
+  cap: u8,
+  sizes: (Few, Few, Several),
+  is_stormy: Bool,
+  seed: u64,
+) {
+  layout = Layout { workers: sizes.0, inboxes: sizes.1, portion_size: sizes.2 }
+  _ = run_and_audit(subjects, cap, layout, if is_stormy { storm } else { Faults {} }, seed)
+}
+
+test "a crowd in a storm keeps the rules, with a tight cap or a loose one" {
+  cap = each(180, 255, 300)
+  runs = List.filled_by(20, seed => run_and_audit(crowd(300), cap, small, storm, u64(seed)))
+
+  // Each path is a matter of chance, but the storms would show little if they seldom took it.
+  expect runs.count(run => run.cluster.coordinator.tally.set_aside > 0) >= 10
+  expect runs.count(run => run.cluster.coordinator.tally.handed_off > 0) >= 10
+  expect runs.count(run => run.cluster.coordinator.tally.uncertain > 0) >= 10
+  expect runs.count(run => run.mishaps.crashes > 0) >= 10
+}
+
+test "a campaign finishes with any one fault at its worst" {
+  faults = each(
+    Faults { loss: 90 },
+    Faults { duplicates: 90 },
+    Faults { delays: 90 },
+    Faults { outages: 90 },
+    Faults { slowdowns: 90 },
+    Faults { crashes: 90 },
+  )
+  _ = run_and_audit(crowd(30), 22, small, faults, seed: 1)
+}
+
+test "with no faults, nothing is uncertain or handed off, and the workers share the load" {
+  awake = List.filled(600, Subject { habit: :sleepless, opts_out_after: none })
+  simulation = run_and_audit(awake, 600, Layout { ..small, portion_size: 100 }, Faults {}, seed: 1)
+  tally = simulation.cluster.coordinator.tally
+  expect tally.uncertain == 0 and tally.handed_off == 0
+
+  // One worker would take six seconds.
+  expect simulation.finished_at is some(time) and time < start + 2.5s
+}
