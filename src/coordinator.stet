@@ -9,7 +9,7 @@ const grace_time = 3s                  // How late a report may be before its wo
 const poll_time = 1s                   // How long a worker rests when others hold all the work.
 const step_aside_time = 2 * poll_time  // Long enough for another worker to take its leftovers.
 
-pub type PortionSize = Size where it >= 1
+pub type PortionSize = Int where it >= 1
 
 type Chore = expire(WorkerId, PortionId) | check(Ticket)
 data Reminder { due: Moment, chore: Chore }
