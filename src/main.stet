@@ -9,6 +9,7 @@ import ./cluster { Layout }
 import ./coordinator { PortionSize }
 import ./network { Faults, Percent }
 import ./simulation { Simulation }
+import ./timeline
 
 // Simulates workers that send an announcement to a campaign's followers.
 type Command =
@@ -16,6 +17,7 @@ type Command =
 
 data RunOptions {
   followers: Bool,  // list each follower's outcome
+  trace: Bool,  // print each message and mishap
   seed: u64 = 1,  // the same seed gives the same run
   workers: Nodes = 8,  // how many workers there are
   inboxes: Nodes = 4,  // how many inbox nodes there are
@@ -55,7 +57,11 @@ fn report_error(exit_code: u8, message: Str) -> u8 {
 
 fn simulate_and_print(campaign: Campaign, options: RunOptions, add: fn([u8]) fails io.Error) {
   var simulation = Simulation(campaign, options.layout(), options.faults(), options.seed)
-  while simulation.next() is not none {}
+  while simulation.next() is some(happening) {
+    if options.trace { add("{timeline.line(campaign, simulation, happening)}\n") }
+  }
+
+  if options.trace { add("\n") }
   if options.followers {
     for follower in 0..campaign.audience.size {
       add("{account.follower_line(campaign, simulation, follower)}\n")

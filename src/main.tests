@@ -73,3 +73,21 @@ test "a missing file or a bad option exits with 2" with scenarios {
     }
   })
 }
+
+test "the trace tells of a crash and its checks, and doesn't change the run" with scenarios {
+  command = "run bakery.json --workers 2 --portion 3 --crashes 40 --seed 3"
+  with_tool(() => {
+    traced = run_command("{command} --trace").stdout
+    expect traced.ends_with("\n\n{run_command(command).stdout}")
+    for line in [
+      "day 1 20:59:00.040  worker 1 -> inbox 0: deliver to minjun (portion 1)",
+      "day 1 20:59:00.046  worker 1 crashes",
+      "day 1 20:59:00.067  LOST inbox 0 -> worker 1: minjun (portion 1): delivered",
+      "day 1 20:59:04.574  coordinator -> inbox 0: what became of minjun (portion 1)?",
+      "day 1 20:59:04.589  inbox 0 -> coordinator: minjun (portion 1): delivered",
+      "day 1 20:59:13.477  worker 1 -> coordinator: portion 3 has 2 answered",
+    ] {
+      expect traced.lines().has(line)
+    }
+  })
+}
