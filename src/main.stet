@@ -8,12 +8,14 @@ import ./campaign { Campaign, NotListed }
 import ./cluster { Layout }
 import ./coordinator { PortionSize }
 import ./network { Faults, Percent }
+import ./sample
 import ./simulation { Simulation }
 import ./timeline
 
 // Simulates workers that send an announcement to a campaign's followers.
 type Command =
   | run(campaign: cli.FileOrDash, RunOptions)  // run a campaign, and account for every follower
+  | sample(followers: Size, SampleOptions)     // print a made-up campaign
 
 data RunOptions {
   followers: Bool,  // list each follower's outcome
@@ -30,11 +32,17 @@ data RunOptions {
   crashes: Percent = 5,  // percent of portions in which the worker crashes
 }
 
+data SampleOptions {
+  cap: Size?,     // the most recipients (nine tenths of the followers by default)
+  seed: u64 = 1,  // the same seed gives the same campaign
+}
+
 // Each node is held in memory, so a mistyped count is refused before it can use that up.
 type Nodes = Int where 1 <= it <= 100_000
 
 Command is cli.Cli
 RunOptions is cli.Cli
+SampleOptions is cli.Cli
 
 fn RunOptions.layout(self) -> Layout {
   Layout { workers: @workers, inboxes: @inboxes, portion_size: @portion }
@@ -53,6 +61,12 @@ fn RunOptions.faults(self) -> Faults {
 
 fn report_error(exit_code: u8, message: Str) -> u8 {
   io.report(exit_code, "broadcast: {system.unquoted_line(message)}")
+}
+
+// Returns the exit code.
+fn print(fill: fn(fn([u8]) fails io.Error) fails io.Error) -> u8 {
+  io.with_stdout(fill) catch e { return report_error(3, "the output is incomplete: {e}") }
+  0
 }
 
 fn simulate_and_print(campaign: Campaign, options: RunOptions, add: fn([u8]) fails io.Error) {
@@ -82,16 +96,18 @@ fn run(file: cli.FileOrDash, options: RunOptions) -> u8 {
     }
   }
 
-  io.with_stdout(add => simulate_and_print(campaign, options, add)) catch e {
-    return report_error(3, "the output is incomplete: {e}")
-  }
+  print(add => simulate_and_print(campaign, options, add))
+}
 
-  0
+fn print_sample(followers: Size, options: SampleOptions) -> u8 {
+  form = sample.make(followers, options.cap else (followers * 9 / 10), options.seed)
+  print(add => add("{json.pretty(json.encode(form))}\n"))
 }
 
 fn main() -> u8 {
   command = cli.read<Command>("broadcast") catch e { return cli.report(e) }
   match command {
     :run(file, options) => run(file, options)
+    :sample(followers, options) => print_sample(followers, options)
   }
 }
