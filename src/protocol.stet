@@ -41,6 +41,10 @@ pub fn Report.ticket(self, follower: Follower) -> Ticket {
   Ticket { worker: @worker, portion: @portion, follower }
 }
 
+pub spec fn Report.progress_of(self, ticket: Ticket) -> Progress? {
+  if ticket == @ticket(ticket.follower) { @progress.get(ticket.follower) } else { none }
+}
+
 pub type Message =
   | report(Report)                 // from a worker to the coordinator, which replies with one of:
   | grant(Grant)                   //   here's a portion

@@ -17,6 +17,38 @@ pub type Worker {
   progress: Map<Follower, Progress> = Map(),
   errands: Deque<Errand> = Deque(),
   activity: Activity,
+  offered: ProofOnly<SpecSet<Ticket>> = proof_only(SpecSet<Ticket>()),
+}
+  claim every ticket: Ticket {
+    if @offered.has(ticket) { ticket.portion <= @portion }
+  }
+  claim every ticket: Ticket {
+    if @progress_of(ticket) is some(:unsent | :set_aside) { not @offered.has(ticket) }
+  }
+  claim every method { @follows(old self) }
+
+pub spec fn Worker.progress_of(self, ticket: Ticket) -> Progress? {
+  if ticket.worker == @id and ticket.portion == @portion {
+    @progress.get(ticket.follower)
+  } else {
+    none
+  }
+}
+
+pub spec fn Worker.has_offered(self, ticket: Ticket) -> Bool { @offered.has(ticket) }
+
+// It never offered this ticket, and is past the point where it could.
+pub spec fn Worker.has_withdrawn(self, ticket: Ticket) -> Bool {
+  not @offered.has(ticket)
+    and (ticket.portion < @portion or (ticket.portion == @portion and @activity is not :sending(_)))
+}
+
+// Whatever happens to a worker, even a crash, a ticket that it has withdrawn stays withdrawn.
+pub spec fn Worker.follows(self, before: Worker) -> Bool {
+  @id == before.id and every ticket: Ticket {
+    (if before.has_offered(ticket) { @has_offered(ticket) })
+      and (if before.has_withdrawn(ticket) { @has_withdrawn(ticket) })
+  }
 }
 
 pub fn Worker.new(id: WorkerId, now: Moment) -> Worker { Worker { id, activity: :reporting(now) } }
@@ -38,6 +70,17 @@ pub fn Worker.due(self) -> Moment? {
 
 // Does the next thing that's due, and returns the message to send, if there is one.
 pub fn Worker.step(edit self, now: Moment) -> Message? {
+  claim result is none | some(:offer(_) | :report(_))
+  claim if result is some(:offer(ticket)) { ticket.worker == @id and @has_offered(ticket) }
+
+  // What it hands back as unsent was never offered, and never will be.
+  claim if result is some(:report(report)) {
+    report.worker == @id and every ticket: Ticket {
+      report.progress_of(ticket) == @progress_of(ticket)
+        and (if report.progress_of(ticket) is some(:unsent | :set_aside) { @has_withdrawn(ticket) })
+    }
+  }
+
   match @activity {
     :sending(deadline) => if now < deadline and not @errands.is_empty() { return @run_errand(now) }
     :reporting(due) => if now < due { return none }
@@ -49,6 +92,8 @@ pub fn Worker.step(edit self, now: Moment) -> Message? {
 }
 
 fn Worker.run_errand(edit self, now: Moment) -> Message? {
+  require @is_sending()
+
   if now < (try @errands.first()).due { return none }
   recipient = (try @errands.pop_front()).recipient
   follower = recipient.follower
@@ -60,13 +105,24 @@ fn Worker.run_errand(edit self, now: Moment) -> Message? {
     :unsent | :uncertain => {
       @progress[follower] = :uncertain
       @errands.push_back(Errand { recipient, due: now + retry_time })
-      :offer(@ticket(follower))
+      ticket = @ticket(follower)
+      @offered = proof_only(@offered.with_key(ticket))
+      :offer(ticket)
     }
     :set_aside | :answered(_) => none
   }
 }
 
 pub fn Worker.on_grant(edit self, grant: Grant, now: Moment) {
+  // It only works on tickets that it was granted.
+  claim every ticket: Ticket {
+    if @progress_of(ticket) is some(progress) and (old self).progress_of(ticket) != progress {
+      progress is :unsent
+        and ticket.portion == grant.portion
+        and grant.recipients.any(recipient => recipient.follower == ticket.follower)
+    }
+  }
+
   if grant.portion <= @portion or @is_sending() { return }
   @portion = grant.portion
   @activity = :sending(now + grant.time_allowed)
