@@ -33,6 +33,12 @@ pub type Coordinator {
   leases: Map<WorkerId, Grant> = Map(),
   reminders: Heap<Reminder> = Heap(),
 }
+  claim every _, grant in @leases { is_backed(grant, @ledger) }
+
+// Each of its tickets was taken from the cap.
+pub spec fn is_backed(grant: Grant, ledger: Ledger) -> Bool {
+  every recipient in grant.recipients { ledger.has_issued(grant.ticket(recipient.follower)) }
+}
 
 fn is_listed_before(a: Follower, b: Follower) -> Bool { a < b }
 fn wakes_before(a: Sleeper, b: Sleeper) -> Bool { a.wakes < b.wakes }
@@ -49,10 +55,19 @@ pub fn Coordinator.new(quiet: [QuietHours?], cap: Size, portion_size: PortionSiz
   }
 }
 
-table ending_of(verdict: Verdict) -> Ending {
+pub table ending_of(verdict: Verdict) -> Ending {
   :delivered         => :delivered
   :opted_out         => :opted_out
   :asleep or :closed => :unused
+}
+
+// An uncertain send hasn't ended, so it goes on holding its share.
+pub spec fn reported_ending(report: Report, ticket: Ticket) -> Ending? {
+  match try report.progress_of(ticket) {
+    :unsent | :set_aside => :unused
+    :answered(verdict) => ending_of(verdict)
+    :uncertain => none
+  }
 }
 
 // Returns whether this was news.
@@ -97,10 +112,17 @@ fn Coordinator.wake_sleepers(edit self, now: Moment) {
 }
 
 fn Coordinator.new_grant(edit self, worker: WorkerId, now: Moment) -> Grant {
+  claim @ledger.only_lent(old @ledger) and is_backed(result, @ledger)
+
   @last_portion += 1
   portion = @last_portion
   var recipients = List<Recipient>()
   while recipients.size < @portion_size and @ledger.has_room() {
+    invariant @ledger.only_lent(old @ledger)
+    invariant every recipient in recipients {
+      @ledger.has_issued(Ticket { worker, portion, follower: recipient.follower })
+    }
+
     follower = @ready.pop(is_listed_before) else break
     @ledger.reserve(Ticket { worker, portion, follower })
     recipients.push(Recipient { follower, quiet: @quiet[follower] })
@@ -116,6 +138,9 @@ fn Coordinator.new_grant(edit self, worker: WorkerId, now: Moment) -> Grant {
 }
 
 fn Coordinator.next_assignment(edit self, worker: WorkerId, now: Moment) -> Message {
+  claim @ledger.only_lent(old @ledger)
+  claim result is :rest(_, _) or (result is :grant(grant) and is_backed(grant, @ledger))
+
   // A worker that still has a lease hasn't heard of it.
   if @leases.get(worker) is some(grant) { return :grant(grant) }
   @wake_sleepers(now)
@@ -126,8 +151,14 @@ fn Coordinator.next_assignment(edit self, worker: WorkerId, now: Moment) -> Mess
 
 // Returns the reply.
 pub fn Coordinator.on_report(edit self, report: Report, now: Moment) -> Message {
+  claim @ledger.follows(old @ledger, ticket => reported_ending(report, ticket))
+  claim result is :grant(_) | :rest(_, _) | :dismiss(_)
+  claim if result is :grant(grant) { is_backed(grant, @ledger) }
+
   handed_off = @tally.handed_off
   for follower, progress in report.progress {
+    invariant @ledger.only_settled(old @ledger, ticket => reported_ending(report, ticket))
+
     @note_progress(report.ticket(follower), progress, now)
   }
 
@@ -138,6 +169,8 @@ pub fn Coordinator.on_report(edit self, report: Report, now: Moment) -> Message 
 }
 
 pub fn Coordinator.on_finding(edit self, ticket: Ticket, verdict: Verdict, now: Moment) {
+  claim @ledger.follows(old @ledger, each => if each == ticket { ending_of(verdict) } else { none })
+
   _ = @settle(ticket, ending_of(verdict), now)
 }
 
@@ -146,6 +179,9 @@ pub fn Coordinator.due(self) -> Moment? { @reminders.peek()?.due }
 
 // Does the next thing that's due, and returns a ticket to check with its inbox, if there is one.
 pub fn Coordinator.step(edit self, now: Moment) -> Ticket? {
+  // Time alone never frees a share.
+  claim identical(@ledger, old @ledger)
+
   if now < try @due() { return none }
   chore = (try @reminders.pop(is_due_before)).chore
   match chore {

@@ -16,12 +16,71 @@ pub type Ledger {
   pub readonly waiting: Size,
   pub readonly held: Size = 0,
   pub readonly delivered: Size = 0,
+  issued: ProofOnly<SpecSet<Ticket>> = proof_only(SpecSet<Ticket>()),
 }
   // Deliveries and the shares that are out never add up to more than the cap.
   claim @delivered + @held <= @cap
   claim @waiting == @statuses.count(status => status is :waiting)
   claim @held == @statuses.count(status => status is :held(_))
   claim @delivered == @statuses.count(status => status is :delivered)
+  claim every follower, status in @statuses {
+    if status is :held(ticket) { ticket.follower == follower }
+  }
+
+pub spec fn Ledger.has_issued(self, ticket: Ticket) -> Bool { @issued.has(ticket) }
+
+// If this ticket were accepted, the cap would already allow for it.
+pub spec fn Ledger.covers(self, ticket: Ticket) -> Bool {
+  @holds(ticket) or @statuses.get(ticket.follower) == Status.delivered
+}
+
+// All that changed is that some held tickets ended, as `endings` says.
+pub spec fn Ledger.only_settled(self, before: Ledger, endings: fn(Ticket) -> Ending?) -> Bool {
+  @cap == before.cap
+    and @statuses.size == before.statuses.size
+    and identical(@issued, before.issued)
+    and every follower, status in @statuses {
+      status == before.statuses[follower]
+        or (before.statuses[follower] is :held(ticket) and endings(ticket)?.status == status)
+    }
+}
+
+// All that changed is that some waiting followers got tickets.
+pub spec fn Ledger.only_lent(self, before: Ledger) -> Bool {
+  @cap == before.cap
+    and @statuses.size == before.statuses.size
+    and every follower, status in @statuses {
+      status == before.statuses[follower]
+        or (before.statuses[follower] is :waiting and status is :held(_))
+    }
+    and every ticket: Ticket {
+      if before.has_issued(ticket) {
+        @has_issued(ticket)
+      } else {
+        not @has_issued(ticket) or @holds(ticket)
+      }
+    }
+}
+
+// The ledger only acts on news: `endings` has each ticket that it was told of, and how it ended.
+pub spec fn Ledger.follows(self, before: Ledger, endings: fn(Ticket) -> Ending?) -> Bool {
+  @cap == before.cap
+    and @statuses.size == before.statuses.size
+    and every ticket: Ticket {
+      (if before.has_issued(ticket) { @has_issued(ticket) })
+        and (if @has_issued(ticket) and not before.has_issued(ticket) { @covers(ticket) })
+        and (if before.covers(ticket) and not @covers(ticket) {
+          endings(ticket) is some(:unused | :opted_out)
+        })
+    }
+    and every follower, status in @statuses {
+      if status is :delivered | :opted_out and status != before.statuses[follower] {
+        before.statuses[follower] is :held(ticket)
+          and ticket.follower == follower
+          and endings(ticket)?.status == status
+      }
+    }
+}
 
 pub fn Ledger.new(followers: Size, cap: Size) -> Ledger {
   Ledger { cap, statuses: List.filled(followers, Status.waiting), waiting: followers }
@@ -40,6 +99,7 @@ pub fn Ledger.reserve(edit self, ticket: Ticket) {
   @statuses[ticket.follower] = :held(ticket)
   @waiting -= 1
   @held += 1
+  @issued = proof_only(@issued.with_key(ticket))
 }
 
 // Returns false and changes nothing if the ticket isn't held, as when the news is a stale copy.
