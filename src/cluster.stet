@@ -4,6 +4,7 @@ import ./clock { QuietHours }
 import ./coordinator { Coordinator, PortionSize }
 import ./inbox { Delivery, Inbox }
 import ./protocol { Follower, Message, WorkerId }
+import ./safety { World }
 import ./worker { Worker }
 
 pub type MessageId = Size
@@ -17,6 +18,17 @@ pub type Cluster {
   pub readonly inboxes: List<Inbox>,
   pub readonly in_flight: Map<MessageId, Message> = Map(),
   pub readonly messages_sent: Size = 0,
+}
+  claim @inboxes.size > 0
+  claim @world().tickets_are_safe()
+  claim @world().workers_are_honest()
+  claim @world().deliveries_were_offered()
+  claim @world().ledger_is_true()
+  claim every _, message in @in_flight { @world().is_true(message) }
+  claim every method { @world().follows((old self).world()) }
+
+pub spec fn Cluster.world(self) -> World {
+  World { ledger: @coordinator.ledger, workers: @workers, inboxes: @inboxes }
 }
 
 // `quiet` has an item for each follower.
@@ -54,6 +66,8 @@ pub fn Cluster.route(self, message: Message) -> (Node, Node) {
 }
 
 fn Cluster.send(edit self, take message: Message) -> MessageId {
+  proved require @world().is_true(message)
+
   id = @messages_sent
   @in_flight[id] = message
   @messages_sent += 1

@@ -20,6 +20,9 @@ pub spec fn Mailbox.follows(self, before: Mailbox) -> Bool {
   // Nothing arrives after the first delivery, or after an opt-out.
   (if before.delivery is not none or before.has_opted_out { @delivery == before.delivery })
     and (if before.has_opted_out { @has_opted_out })
+    and (if @delivery is some(delivery) and before.delivery is none {
+      before.verdict(delivery.ticket) is none
+    })
     and @quiet == before.quiet
     and @closed_through >= before.closed_through
 }
