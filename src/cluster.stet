@@ -33,6 +33,12 @@ pub spec fn Cluster.world(self) -> World {
 
 // `quiet` has an item for each follower.
 pub fn Cluster.new(quiet: [QuietHours?], cap: Size, layout: Layout, now: Moment) -> Cluster {
+  claim result.coordinator.ledger.cap == cap
+    and result.coordinator.ledger.statuses.size == quiet.size
+  claim every follower, hours in quiet {
+    result.world().mailbox(follower) is some(mailbox) and mailbox.quiet == hours
+  }
+
   var inboxes = List.filled(layout.inboxes, Inbox())
   for follower, hours in quiet {
     inboxes[follower % layout.inboxes].add_mailbox(follower, hours)
@@ -49,6 +55,8 @@ pub fn Cluster.new(quiet: [QuietHours?], cap: Size, layout: Layout, now: Moment)
 pub fn Cluster.home(self, follower: Follower) -> Size { follower % @inboxes.size }
 
 pub fn Cluster.delivery(self, follower: Follower) -> Delivery? {
+  claim result == @world().mailbox(follower)?.delivery
+
   @inboxes[@home(follower)].mailboxes[follower].delivery
 }
 
@@ -87,6 +95,13 @@ pub fn Cluster.step_coordinator(edit self, now: Moment) -> MessageId? {
 
 // Hands a copy of a message to its receiver. It stays in flight until it's discarded.
 pub fn Cluster.deliver(edit self, id: MessageId, now: Moment) -> MessageId? {
+  // A delivery carries the time at which it really happened.
+  claim every follower: Follower {
+    if @world().mailbox(follower)?.delivery is some(delivery) {
+      (old self).world().has_received(follower) or delivery.at == now
+    }
+  }
+
   match @in_flight[id] {
     :report(report) => {
       reply = @coordinator.on_report(report, now)
@@ -117,5 +132,7 @@ pub fn Cluster.crash(edit self, worker: WorkerId, back_at: Moment) {
 }
 
 pub fn Cluster.opt_out(edit self, follower: Follower) {
+  claim @world().mailbox(follower) is some(mailbox) and mailbox.has_opted_out
+
   @inboxes[@home(follower)].opt_out(follower)
 }

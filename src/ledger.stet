@@ -130,6 +130,7 @@ pub fn Ledger.outcome(self, follower: Follower) -> Outcome {
 
   // Nobody is left out while the cap has room.
   claim if result == :over_cap { @delivered == @cap }
+  claim never panics
 
   match @statuses[follower] {
     :delivered => :delivered

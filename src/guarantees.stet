@@ -1,0 +1,72 @@
+// What a business can rely on. These hold in every state that a cluster can reach, whatever was
+// lost, repeated, delayed or crashed on the way. The followers' own rules are claims on `Mailbox`.
+import ./cluster { Cluster }
+import ./protocol { Follower, Ticket }
+import ./safety { World }
+
+// This counts what's in the mailboxes, and not what the coordinator believes.
+spec fn deliveries(world: World) -> Int {
+  range_list(0, world.ledger.statuses.size)
+    .count(follower => world.has_received(Follower(follower)))
+}
+
+pub proof fn the_cap_is_never_exceeded(cluster: Cluster) {
+  claim deliveries(cluster.world()) <= cluster.coordinator.ledger.cap
+
+  // The count leaves nobody out.
+  claim every follower: Follower {
+    if cluster.world().has_received(follower) {
+      follower < cluster.coordinator.ledger.statuses.size
+    }
+  }
+
+  ledger_brackets_deliveries(cluster)
+}
+
+// An offer that has been accepted, or still could be, is either held or counted as delivered.
+pub proof fn uncertain_sends_hold_their_share(cluster: Cluster, ticket: Ticket) {
+  require cluster.world().was_offered(ticket), not cluster.world().is_void(ticket)
+
+  claim cluster.coordinator.ledger.covers(ticket)
+}
+
+pub proof fn the_final_account_is_true(cluster: Cluster, follower: Follower) {
+  require cluster.coordinator.ledger.is_finished()
+  require follower < cluster.coordinator.ledger.statuses.size
+
+  claim match cluster.coordinator.ledger.outcome(follower) {
+    :delivered => cluster.world().has_received(follower)
+    :opted_out => cluster.world().has_declined(follower)
+    :over_cap => not cluster.world().has_received(follower)
+      and deliveries(cluster.world()) == cluster.coordinator.ledger.cap
+  }
+
+  ledger_brackets_deliveries(cluster)
+}
+
+// The mailboxes hold all that the ledger calls delivered, and at most its held tickets besides.
+proof fn ledger_brackets_deliveries(cluster: Cluster) {
+  spec ledger = cluster.coordinator.ledger
+  claim ledger.delivered <= deliveries(cluster.world()) <= ledger.delivered + ledger.held
+
+  brackets_up_to(cluster.world(), ledger.statuses.size)
+}
+
+proof fn brackets_up_to(world: World, end: Int) {
+  require 0 <= end <= world.ledger.statuses.size
+  require every follower, status in world.ledger.statuses {
+    if world.has_received(follower) {
+      status is :delivered | :held(_)
+    } else {
+      status is not :delivered
+    }
+  }
+
+  spec delivered = world.ledger.statuses[..end].count(status => status is :delivered)
+  spec held = world.ledger.statuses[..end].count(status => status is :held(_))
+  claim delivered
+    <= range_list(0, end).count(follower => world.has_received(Follower(follower)))
+    <= delivered + held
+
+  if end > 0 { brackets_up_to(world, end - 1) }
+}
