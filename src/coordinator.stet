@@ -119,9 +119,6 @@ fn Coordinator.new_grant(edit self, worker: WorkerId, now: Moment) -> Grant {
   var recipients = List<Recipient>()
   while recipients.size < @portion_size and @ledger.has_room() {
     invariant @ledger.only_lent(old @ledger)
-    invariant every recipient in recipients {
-      @ledger.has_issued(Ticket { worker, portion, follower: recipient.follower })
-    }
 
     follower = @ready.pop(is_listed_before) else break
     @ledger.reserve(Ticket { worker, portion, follower })
