@@ -4,6 +4,8 @@
 - **Does a sleeping follower keep a place under the cap?** The spec doesn't say. Here they don't: the
   share goes to somebody who is awake, so a tight cap can fill before they wake.
 - **Does a campaign expire?** The spec gives no end. Here it waits for sleepers, for days if need be.
+- **When are two names the same person?** Here names are ids, compared byte for byte, so the composed
+  and decomposed spellings of a Hangul name are two people.
 
 ## Rules that must always hold
 1. I get the announcement at most once, however many lists I'm on.
@@ -12,3 +14,17 @@
 4. We never deliver more than our cap. A send that may have arrived, or still could, holds its share.
 5. The final account has every follower once, and says truly who got it and who had opted out.
 6. Nobody who would accept it is left out while the cap has room.
+
+## Other rules
+- All times are the platform's local time. Quiet hours come every day, include their start and leave
+  out their end. Hours that start and end at the same time are refused, as they could mean all or none.
+- When the cap is tight, shares go to waiting followers in the order that the lists first name them.
+- A share that isn't used, as for someone who has opted out, goes to somebody else.
+- Only inboxes know of opt-outs, so someone who opted out and was never reached is `over the cap`.
+  Someone who opts out after getting the announcement stays `delivered`.
+- A campaign is refused if it has an unknown or repeated field, an empty name or one with control
+  characters, or quiet hours or an opt-out for someone who is on no list.
+- The coordinator and the inbox nodes can be cut off for a time, but never lose what they know.
+- No fault's chance can be above 90%, so that a run can finish. With several near that, it's very slow.
+- There can be up to 100,000 workers, and as many inbox nodes.
+- The totals under the outcomes count events, so one follower may be in them several times.
