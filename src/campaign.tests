@@ -38,3 +38,12 @@ test "a misspelled, repeated or malformed field is refused" {
   )
   expect read_with(fields) fails json.Error { .. }
 }
+
+test "one person can have both quiet hours and an opt-out" {
+  campaign = read_with(
+    `"lists": {"all": ["a", "b"]}, "quiet_hours": {"a": "21:00-08:00"}, "opt_outs": {"a": 86400}`
+  )
+  expect campaign.audience["a"]
+    == Person { quiet: hours("21:00-08:00"), opts_out_at: at("20:00") + 24h }
+  expect campaign.audience["b"] == Person {}
+}
