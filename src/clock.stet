@@ -72,6 +72,13 @@ pub fn is_quiet(hours: QuietHours?, now: Moment) -> Bool {
 
 // Returns the first moment from `now` on that isn't quiet.
 pub fn next_waking(hours: QuietHours?, now: Moment) -> Moment {
+  // This leaves out the first and last days that a Moment can hold, 18,000 years away.
+  claim if (now + 24h) - (now - 24h) == 48h {
+    now <= result < now + 24h and not is_quiet(hours, result) and every moment: Moment {
+      if now <= moment < result { is_quiet(hours, moment) }
+    }
+  }
+
   quiet = hours else return now
   if not is_quiet(quiet, now) { return now }
   minutes_left = (quiet.to.minute - TimeOfDay.at(now).minute).floor_mod(minutes_per_day)

@@ -1,7 +1,7 @@
 // The coordinator hands out portions, takes back what wasn't sent, and checks uncertain sends with
 // the inboxes. All of its state is durable.
 import ./clock { QuietHours, next_waking }
-import ./ledger { Ending, Ledger }
+import ./ledger { Ending, Ledger, Status }
 import ./protocol { Follower, Grant, Message, PortionId, Progress, Recipient, Report, Ticket }
 import ./protocol { Verdict, WorkerId, retry_time, send_time }
 
@@ -24,8 +24,6 @@ pub type Coordinator {
   pub readonly tally: Tally = Tally {},
   quiet: List<QuietHours?>,
   portion_size: PortionSize,
-
-  // Each waiting follower is in one of these two.
   ready: Heap<Follower>,
   sleepers: Heap<Sleeper> = Heap(),
 
@@ -33,7 +31,17 @@ pub type Coordinator {
   leases: Map<WorkerId, Grant> = Map(),
   reminders: Heap<Reminder> = Heap(),
 }
-  claim every _, grant in @leases { is_backed(grant, @ledger) }
+  claim every _, grant in @leases { is_backed(grant, @ledger) and grant.recipients.size > 0 }
+  // Each waiting follower is either ready or asleep, once, and nobody else is.
+  claim queues_match(@ledger, @ready.items(), @sleepers.items())
+  claim is_heap(@ready.items(), is_listed_before) and is_heap(@sleepers.items(), wakes_before)
+
+spec fn queues_match(ledger: Ledger, ready: [Follower], sleepers: [Sleeper]) -> Bool {
+  every follower: Follower {
+    ready.count_of(follower) + sleepers.count(sleeper => sleeper.follower == follower)
+      == if ledger.statuses.get(follower) == Status.waiting { 1 } else { 0 }
+  }
+}
 
 // Each of its tickets was taken from the cap.
 pub spec fn is_backed(grant: Grant, ledger: Ledger) -> Bool {
@@ -104,7 +112,15 @@ fn Coordinator.end_lease(edit self, worker: WorkerId, portion: PortionId, now: M
   }
 }
 
+// The cap has room, and somebody is ready or due to wake.
+pub spec fn Coordinator.has_work(self, now: Moment) -> Bool {
+  @ledger.has_room()
+    and (@ready.size > 0 or any sleeper in @sleepers.items() { sleeper.wakes <= now })
+}
+
 fn Coordinator.wake_sleepers(edit self, now: Moment) {
+  claim every sleeper in @sleepers.items() { sleeper.wakes > now }
+
   while @sleepers.peek() is some(sleeper) and sleeper.wakes <= now {
     @ready.push(sleeper.follower, is_listed_before)
     @sleepers.pop(wakes_before)
@@ -112,7 +128,15 @@ fn Coordinator.wake_sleepers(edit self, now: Moment) {
 }
 
 fn Coordinator.new_grant(edit self, worker: WorkerId, now: Moment) -> Grant {
+  proved require @ledger.has_room(), not @ready.is_empty()
+
   claim @ledger.only_lent(old @ledger) and is_backed(result, @ledger)
+  claim result.recipients.size > 0
+
+  // Nobody who is ready is passed over for someone who was listed later.
+  claim every recipient in result.recipients {
+    every follower in @ready.items() { recipient.follower <= follower }
+  }
 
   @last_portion += 1
   portion = @last_portion
@@ -137,6 +161,7 @@ fn Coordinator.new_grant(edit self, worker: WorkerId, now: Moment) -> Grant {
 fn Coordinator.next_assignment(edit self, worker: WorkerId, now: Moment) -> Message {
   claim @ledger.only_lent(old @ledger)
   claim result is :rest(_, _) or (result is :grant(grant) and is_backed(grant, @ledger))
+  claim if result is :rest(_, _) { not @has_work(now) }
 
   // A worker that still has a lease hasn't heard of it.
   if @leases.get(worker) is some(grant) { return :grant(grant) }
@@ -151,6 +176,13 @@ pub fn Coordinator.on_report(edit self, report: Report, now: Moment) -> Message 
   claim @ledger.follows(old @ledger, ticket => reported_ending(report, ticket))
   claim result is :grant(_) | :rest(_, _) | :dismiss(_)
   claim if result is :grant(grant) { is_backed(grant, @ledger) }
+
+  // If there's work, the worker gets some, unless it has just handed back leftovers.
+  claim if result is :rest(_, _) and @has_work(now) {
+    any _, progress in report.progress { progress is :unsent }
+  }
+
+  claim if result is :grant(grant) { grant.recipients.size > 0 }
 
   handed_off = @tally.handed_off
   for follower, progress in report.progress {
