@@ -49,6 +49,25 @@ test "a delivery whose receipt was lost is found, and uses up its share" {
   expect ledger.is_finished() and ledger.outcome(0) == :delivered and ledger.outcome(1) == :over_cap
 }
 
+test "a campaign finishes even if a worker with a portion never comes back" {
+  var cluster = Cluster([none, none], 2, one_at_a_time, noon)
+  cluster.ask(1, noon)
+  cluster.run_calmly(noon, 10s)
+  expect cluster.coordinator.ledger.is_finished()
+  expect cluster.delivery(0) is not none and cluster.delivery(1) is not none
+}
+
+// Only worker 0 is left, but from now on every message arrives at once.
+fn Cluster.run_calmly(edit self, start: Moment, length: Duration) {
+  for tick in 0..length / 100ms {
+    now = start + 100ms * tick
+    var sent = @step_worker(0, now)
+    while sent is some(id) { sent = @deliver(id, now) }
+    sent = @step_coordinator(now)
+    while sent is some(id) { sent = @deliver(id, now) }
+  }
+}
+
 // Any message that was ever sent may arrive at any time, while three workers act and crash.
 test "the rules hold on a network that replays old messages" (seed: u32, cap_choice: u8) {
   cap = Int(cap_choice) % 6
@@ -87,4 +106,8 @@ test "the rules hold on a network that replays old messages" (seed: u32, cap_cho
 
   if arrivals.get(0) is some(arrival) { expect arrival >= at("12:01") }
   if arrivals.get(2) is some(arrival) { expect not at("12:01") <= arrival < at("12:02") }
+
+  // Whatever state that has left, one worker can finish the campaign.
+  cluster.run_calmly(now, 30s)
+  expect cluster.coordinator.ledger.is_finished() and cluster.workers[0].due() is none
 }

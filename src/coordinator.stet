@@ -15,6 +15,10 @@ type Chore = expire(WorkerId, PortionId) | check(Ticket)
 data Reminder { due: Moment, chore: Chore }
 data Sleeper { wakes: Moment, follower: Follower }
 
+// What the coordinator is waiting to hear about. It's a record of its own so that a lease can be
+// ended midway through a step, when the coordinator's claims don't hold.
+data Watchlist { leases: Map<WorkerId, Grant> = Map(), reminders: Heap<Reminder> = Heap() }
+
 // How often each thing has happened. One follower may be counted many times.
 pub data Tally { set_aside: Size = 0, handed_off: Size = 0, uncertain: Size = 0 }
 
@@ -26,15 +30,34 @@ pub type Coordinator {
   portion_size: PortionSize,
   ready: Heap<Follower>,
   sleepers: Heap<Sleeper> = Heap(),
-
-  // Each held ticket is in a lease, or has a reminder to check it.
-  leases: Map<WorkerId, Grant> = Map(),
-  reminders: Heap<Reminder> = Heap(),
+  watchlist: Watchlist = Watchlist {},
 }
-  claim every _, grant in @leases { is_backed(grant, @ledger) and grant.recipients.size > 0 }
+  claim every _, grant in @watchlist.leases {
+    is_backed(grant, @ledger) and grant.recipients.size > 0
+  }
   // Each waiting follower is either ready or asleep, once, and nobody else is.
   claim queues_match(@ledger, @ready.items(), @sleepers.items())
   claim is_heap(@ready.items(), is_listed_before) and is_heap(@sleepers.items(), wakes_before)
+  // Each held ticket is in a lease, or has a reminder to check it.
+  claim every ticket: Ticket {
+    if @ledger.holds(ticket) {
+      @watchlist.is_leased(ticket) or @watchlist.has_chore(:check(ticket))
+    }
+  }
+  // Each lease runs out, even if its worker is never heard from again.
+  claim every worker, grant in @watchlist.leases {
+    @watchlist.has_chore(:expire(worker, grant.portion))
+  }
+  claim is_heap(@watchlist.reminders.items(), is_due_before)
+
+spec fn Watchlist.has_chore(self, chore: Chore) -> Bool {
+  any reminder in @reminders.items() { reminder.chore == chore }
+}
+
+spec fn Watchlist.is_leased(self, ticket: Ticket) -> Bool {
+  @leases.get(ticket.worker) is some(grant)
+    and any recipient in grant.recipients { grant.ticket(recipient.follower) == ticket }
+}
 
 spec fn queues_match(ledger: Ledger, ready: [Follower], sleepers: [Sleeper]) -> Bool {
   every follower: Follower {
@@ -98,18 +121,68 @@ fn Coordinator.note_progress(edit self, ticket: Ticket, progress: Progress, now:
   }
 }
 
+fn Watchlist.remind(edit self, due: Moment, chore: Chore) {
+  claim @has_chore(chore) and every other: Chore {
+    if (old self).has_chore(other) { @has_chore(other) }
+  }
+
+  @reminders.push(Reminder { due, chore }, is_due_before)
+}
+
+fn Watchlist.take_chore(edit self) -> Chore? {
+  claim every other: Chore {
+    if (old self).has_chore(other) and result != other { @has_chore(other) }
+  }
+
+  @reminders.pop(is_due_before)?.chore
+}
+
 // Whatever is still held of this portion may have been sent, so it keeps its share until an inbox
-// says.
-fn Coordinator.end_lease(edit self, worker: WorkerId, portion: PortionId, now: Moment) {
-  if @leases.get(worker)?.portion != portion { return }
-  grant = @leases.swap_remove(worker) else return
-  for recipient in grant.recipients {
-    ticket = grant.ticket(recipient.follower)
-    if @ledger.holds(ticket) {
-      @tally.uncertain += 1
-      @reminders.push(Reminder { due: now, chore: :check(ticket) }, is_due_before)
+// says. Returns how many tickets that is.
+fn Watchlist.end_lease(
+  edit self,
+  ledger: Ledger,
+  worker: WorkerId,
+  portion: PortionId,
+  now: Moment,
+) -> Size {
+  claim every other: WorkerId {
+    @leases.get(other)
+      == if other == worker and (old @leases).get(worker)?.portion == portion {
+        none
+      } else {
+        (old @leases).get(other)
+      }
+  }
+
+  claim every chore: Chore {
+    if (old self).has_chore(chore) { @has_chore(chore) }
+  }
+
+  claim every ticket: Ticket {
+    if ledger.holds(ticket) and (old self).is_leased(ticket) {
+      @is_leased(ticket) or @has_chore(:check(ticket))
     }
   }
+
+  if @leases.get(worker)?.portion != portion { return 0 }
+  grant = @leases.swap_remove(worker) else return 0
+  var uncertain = 0
+  for at, recipient in grant.recipients {
+    invariant every done in grant.recipients[..at] {
+      if ledger.holds(grant.ticket(done.follower)) {
+        @has_chore(:check(grant.ticket(done.follower)))
+      }
+    }
+
+    ticket = grant.ticket(recipient.follower)
+    if ledger.holds(ticket) {
+      uncertain += 1
+      @remind(now, :check(ticket))
+    }
+  }
+
+  uncertain
 }
 
 // The cap has room, and somebody is ready or due to wake.
@@ -128,7 +201,7 @@ fn Coordinator.wake_sleepers(edit self, now: Moment) {
 }
 
 fn Coordinator.new_grant(edit self, worker: WorkerId, now: Moment) -> Grant {
-  proved require @ledger.has_room(), not @ready.is_empty()
+  proved require @ledger.has_room(), not @ready.is_empty(), not @watchlist.leases.has(worker)
 
   claim @ledger.only_lent(old @ledger) and is_backed(result, @ledger)
   claim result.recipients.size > 0
@@ -143,6 +216,13 @@ fn Coordinator.new_grant(edit self, worker: WorkerId, now: Moment) -> Grant {
   var recipients = List<Recipient>()
   while recipients.size < @portion_size and @ledger.has_room() {
     invariant @ledger.only_lent(old @ledger)
+    invariant every ticket: Ticket {
+      if @ledger.holds(ticket) and not (old @ledger).holds(ticket) {
+        any recipient in recipients {
+          ticket == Ticket { worker, portion, follower: recipient.follower }
+        }
+      }
+    }
 
     follower = @ready.pop(is_listed_before) else break
     @ledger.reserve(Ticket { worker, portion, follower })
@@ -152,9 +232,8 @@ fn Coordinator.new_grant(edit self, worker: WorkerId, now: Moment) -> Grant {
   // That's twice what a healthy worker needs, and time to repeat a few offers.
   time_allowed = 2 * send_time * recipients.size + 3 * retry_time
   grant = Grant { worker, portion, recipients, time_allowed }
-  @leases[worker] = grant
-  expiry = Reminder { due: now + time_allowed + grace_time, chore: :expire(worker, portion) }
-  @reminders.push(expiry, is_due_before)
+  @watchlist.leases[worker] = grant
+  @watchlist.remind(now + time_allowed + grace_time, :expire(worker, portion))
   grant
 }
 
@@ -164,7 +243,7 @@ fn Coordinator.next_assignment(edit self, worker: WorkerId, now: Moment) -> Mess
   claim if result is :rest(_, _) { not @has_work(now) }
 
   // A worker that still has a lease hasn't heard of it.
-  if @leases.get(worker) is some(grant) { return :grant(grant) }
+  if @watchlist.leases.get(worker) is some(grant) { return :grant(grant) }
   @wake_sleepers(now)
   if @ledger.has_room() and not @ready.is_empty() { return :grant(@new_grant(worker, now)) }
   if @ledger.held == 0 and @sleepers.peek() is some(first) { return :rest(worker, first.wakes) }
@@ -191,7 +270,7 @@ pub fn Coordinator.on_report(edit self, report: Report, now: Moment) -> Message 
     @note_progress(report.ticket(follower), progress, now)
   }
 
-  @end_lease(report.worker, report.portion, now)
+  @tally.uncertain += @watchlist.end_lease(@ledger, report.worker, report.portion, now)
   if @ledger.is_finished() { return :dismiss(report.worker) }
   if @tally.handed_off > handed_off { return :rest(report.worker, now + step_aside_time) }
   @next_assignment(report.worker, now)
@@ -199,12 +278,18 @@ pub fn Coordinator.on_report(edit self, report: Report, now: Moment) -> Message 
 
 pub fn Coordinator.on_finding(edit self, ticket: Ticket, verdict: Verdict, now: Moment) {
   claim @ledger.follows(old @ledger, each => if each == ticket { ending_of(verdict) } else { none })
+  claim not @ledger.holds(ticket)
 
   _ = @settle(ticket, ending_of(verdict), now)
 }
 
 // When `step` next has something to do. That may be in the past.
-pub fn Coordinator.due(self) -> Moment? { @reminders.peek()?.due }
+pub fn Coordinator.due(self) -> Moment? {
+  // It never goes idle while a share is out.
+  claim if @ledger.held > 0 { result is not none }
+
+  @watchlist.reminders.peek()?.due
+}
 
 // Does the next thing that's due, and returns a ticket to check with its inbox, if there is one.
 pub fn Coordinator.step(edit self, now: Moment) -> Ticket? {
@@ -212,11 +297,12 @@ pub fn Coordinator.step(edit self, now: Moment) -> Ticket? {
   claim identical(@ledger, old @ledger)
 
   if now < try @due() { return none }
-  chore = (try @reminders.pop(is_due_before)).chore
+  chore = try @watchlist.take_chore()
   match chore {
-    :expire(worker, portion) => @end_lease(worker, portion, now)
+    :expire(worker, portion) =>
+      @tally.uncertain += @watchlist.end_lease(@ledger, worker, portion, now)
     :check(ticket) => if @ledger.holds(ticket) {
-      @reminders.push(Reminder { due: now + retry_time, chore }, is_due_before)
+      @watchlist.remind(now + retry_time, chore)
       return ticket
     }
   }
