@@ -1,25 +1,12 @@
 // Runs a campaign on a cluster in simulated time. The same seed always gives the same run.
 import random
+import ./agenda { Agenda, Event }
 import ./campaign { Campaign }
 import ./cluster { Cluster, Layout, MessageId, Node }
 import ./network { Faults, Network, roll, time_between }
 import ./protocol { Follower, Message, PortionId, WorkerId, send_time }
 
 const slow_send_time = 20 * send_time
-
-type Event =
-  | arrival(MessageId, is_last_copy: Bool)
-  | worker_alarm(WorkerId)
-  | coordinator_alarm
-  | slowdown(WorkerId)
-  | crash(WorkerId, PortionId)
-  | opt_out(Follower)
-
-data Appointment { at: Moment, order: Size, event: Event }
-
-fn comes_before(a: Appointment, b: Appointment) -> Bool {
-  a.at < b.at or (a.at == b.at and a.order < b.order)
-}
 
 // The computer that a worker runs on.
 data Machine { alarm: Moment? = none, pace: Duration = send_time, free_at: Moment, up_at: Moment }
@@ -43,8 +30,7 @@ pub type Simulation {
   rng: random.Rng,
   machines: List<Machine>,
   coordinator_alarm: Moment? = none,
-  agenda: Heap<Appointment> = Heap(),
-  appointments_made: Size = 0,
+  agenda: Agenda = Agenda(),
 }
 
 pub fn Simulation.new(campaign: Campaign, layout: Layout, faults: Faults, seed: u64) -> Simulation {
@@ -61,16 +47,11 @@ pub fn Simulation.new(campaign: Campaign, layout: Layout, faults: Faults, seed: 
   }
 
   for follower, person in people {
-    if person.opts_out_at is some(time) { simulation.schedule(time, :opt_out(follower)) }
+    if person.opts_out_at is some(time) { simulation.agenda.add(time, :opt_out(follower)) }
   }
 
   for worker in 0..layout.workers { simulation.set_worker_alarm(worker) }
   simulation
-}
-
-fn Simulation.schedule(edit self, at: Moment, event: Event) {
-  @agenda.push(Appointment { at, order: @appointments_made, event }, comes_before)
-  @appointments_made += 1
 }
 
 // An alarm that has been replaced stays on the agenda, and is ignored when its time comes.
@@ -79,21 +60,21 @@ fn Simulation.set_worker_alarm(edit self, worker: WorkerId) {
   at = max(max(due, @now), @machines[worker].free_at)
   if @machines[worker].alarm is some(alarm) and alarm <= at { return }
   @machines[worker].alarm = at
-  @schedule(at, :worker_alarm(worker))
+  @agenda.add(at, :worker_alarm(worker))
 }
 
 fn Simulation.set_coordinator_alarm(edit self) {
   at = max(@cluster.coordinator.due() else return, @now)
   if @coordinator_alarm is some(alarm) and alarm <= at { return }
   @coordinator_alarm = at
-  @schedule(at, :coordinator_alarm)
+  @agenda.add(at, :coordinator_alarm)
 }
 
 fn Simulation.launch(edit self, sent: MessageId?) {
   id = sent else return
   (time, copy_time) = @network.plan_trip()
-  @schedule(@now + time, :arrival(id, is_last_copy: copy_time is none))
-  if copy_time is some(later) { @schedule(@now + later, :arrival(id, is_last_copy: true)) }
+  @agenda.add(@now + time, :arrival(id, is_last_copy: copy_time is none))
+  if copy_time is some(later) { @agenda.add(@now + later, :arrival(id, is_last_copy: true)) }
 }
 
 fn Simulation.ring_worker(edit self, worker: WorkerId) {
@@ -115,10 +96,10 @@ fn Simulation.ring_coordinator(edit self) {
 // Decides what goes wrong in the portion that a worker has just taken.
 fn Simulation.plan_portion(edit self, worker: WorkerId, recipients: Size) {
   @machines[worker].pace = send_time
-  if roll(edit @rng, @faults.slowdowns) { @schedule(@now, :slowdown(worker)) }
+  if roll(edit @rng, @faults.slowdowns) { @agenda.add(@now, :slowdown(worker)) }
   if roll(edit @rng, @faults.crashes) {
     at = @now + time_between(edit @rng, 0s, send_time * recipients)
-    @schedule(at, :crash(worker, @cluster.workers[worker].portion))
+    @agenda.add(at, :crash(worker, @cluster.workers[worker].portion))
   }
 }
 
@@ -196,7 +177,7 @@ fn Simulation.handle(edit self, event: Event) -> Happening? {
 pub fn Simulation.next(edit self) -> Happening? {
   loop {
     if @finished_at is none and @cluster.coordinator.ledger.is_finished() { @finished_at = @now }
-    appointment = try @agenda.pop(comes_before)
+    appointment = try @agenda.take_next()
     @now = appointment.at
     if @handle(appointment.event) is some(happening) { return happening }
   }
