@@ -1,6 +1,7 @@
 // Reads a campaign, and merges its overlapping lists into one audience.
 import json { Json }
 import ./clock { QuietHours, TimeOfDay }
+import ./protocol { Follower }
 
 pub type Name = Text where is_name(it), "must be a name, with no control characters"
 
@@ -26,6 +27,10 @@ pub data Campaign {
   cap: Size,
   audience: Map<Text, Person>,  // A person's position here is their number as a `Follower`.
   listings: Size,               // The lists' total length.
+}
+
+pub spec fn Campaign.person(self, follower: Follower) -> Person? {
+  @audience.entry_list().get(follower)?.value
 }
 
 pub data NotListed { field: Text, name: Text }

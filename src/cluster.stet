@@ -26,6 +26,7 @@ pub type Cluster {
   claim @world().ledger_is_true()
   claim every _, message in @in_flight { @world().is_true(message) }
   claim every method { @world().follows((old self).world()) }
+  claim every method { identical(@coordinator.quiet, old @coordinator.quiet) }
 
 pub spec fn Cluster.world(self) -> World {
   World { ledger: @coordinator.ledger, workers: @workers, inboxes: @inboxes }
@@ -35,6 +36,7 @@ pub spec fn Cluster.world(self) -> World {
 pub fn Cluster.new(quiet: [QuietHours?], cap: Size, layout: Layout, now: Moment) -> Cluster {
   claim result.coordinator.ledger.cap == cap
     and result.coordinator.ledger.statuses.size == quiet.size
+    and result.coordinator.quiet == quiet
   claim every follower, hours in quiet {
     result.world().mailbox(follower) is some(mailbox) and mailbox.quiet == hours
   }

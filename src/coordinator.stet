@@ -26,7 +26,7 @@ pub type Coordinator {
   pub readonly ledger: Ledger,
   pub readonly last_portion: PortionId = 0,
   pub readonly tally: Tally = Tally {},
-  quiet: List<QuietHours?>,
+  pub readonly quiet: List<QuietHours?>,
   portion_size: PortionSize,
   ready: Heap<Follower>,
   sleepers: Heap<Sleeper> = Heap(),
@@ -35,6 +35,9 @@ pub type Coordinator {
   claim every _, grant in @watchlist.leases {
     is_backed(grant, @ledger) and grant.recipients.size > 0
   }
+  // Workers are told each recipient's own quiet hours.
+  claim @quiet.size == @ledger.statuses.size
+  claim every _, grant in @watchlist.leases { passes_on(grant, @quiet) }
   // Each waiting follower is either ready or asleep, once, and nobody else is.
   claim queues_match(@ledger, @ready.items(), @sleepers.items())
   claim is_heap(@ready.items(), is_listed_before) and is_heap(@sleepers.items(), wakes_before)
@@ -69,6 +72,12 @@ spec fn queues_match(ledger: Ledger, ready: [Follower], sleepers: [Sleeper]) -> 
 // Each of its tickets was taken from the cap.
 pub spec fn is_backed(grant: Grant, ledger: Ledger) -> Bool {
   every recipient in grant.recipients { ledger.has_issued(grant.ticket(recipient.follower)) }
+}
+
+pub spec fn passes_on(grant: Grant, quiet: [QuietHours?]) -> Bool {
+  every recipient in grant.recipients {
+    recipient.follower < quiet.size and recipient.quiet == quiet[recipient.follower]
+  }
 }
 
 fn is_listed_before(a: Follower, b: Follower) -> Bool { a < b }
@@ -261,7 +270,7 @@ pub fn Coordinator.on_report(edit self, report: Report, now: Moment) -> Message 
     any _, progress in report.progress { progress is :unsent }
   }
 
-  claim if result is :grant(grant) { grant.recipients.size > 0 }
+  claim if result is :grant(grant) { grant.recipients.size > 0 and passes_on(grant, @quiet) }
 
   handed_off = @tally.handed_off
   for follower, progress in report.progress {

@@ -31,9 +31,28 @@ pub type Simulation {
   machines: List<Machine>,
   coordinator_alarm: Moment? = none,
   agenda: Agenda = Agenda(),
+  pub readonly campaign: ProofOnly<Campaign>,
+}
+  claim is_set_up_for(@cluster, @campaign)
+  claim every method { identical(@campaign, old @campaign) }
+
+// The nodes have the campaign's own cap, and each follower's own quiet hours.
+pub spec fn is_set_up_for(cluster: Cluster, campaign: Campaign) -> Bool {
+  cluster.coordinator.ledger.cap == campaign.cap
+    and cluster.coordinator.ledger.statuses.size == campaign.audience.size
+    and cluster.coordinator.quiet.size == campaign.audience.size
+    and every follower: Follower {
+      if campaign.person(follower) is some(person) {
+        cluster.world().mailbox(follower) is some(mailbox)
+          and mailbox.quiet == person.quiet
+          and cluster.coordinator.quiet[follower] == person.quiet
+      }
+    }
 }
 
 pub fn Simulation.new(campaign: Campaign, layout: Layout, faults: Faults, seed: u64) -> Simulation {
+  claim identical(result.campaign, campaign)
+
   now = campaign.starts_at
   people = campaign.audience.values()
   var rng = random.new(seed)
@@ -44,6 +63,7 @@ pub fn Simulation.new(campaign: Campaign, layout: Layout, faults: Faults, seed: 
     network: Network(faults, rng.next()),
     rng,
     machines: List.filled(layout.workers, Machine { free_at: now, up_at: now }),
+    campaign: proof_only(campaign),
   }
 
   for follower, person in people {
