@@ -33,6 +33,16 @@ pub spec fn Campaign.person(self, follower: Follower) -> Person? {
   @audience.entry_list().get(follower)?.value
 }
 
+pub spec fn Campaign.opts_out_by(self, follower: Follower, now: Moment) -> Bool {
+  @person(follower)?.opts_out_at is some(time) and time <= now
+}
+
+pub spec fn Campaign.starts_before_opt_outs(self) -> Bool {
+  every _, person in @audience {
+    if person.opts_out_at is some(time) { @starts_at <= time }
+  }
+}
+
 pub data NotListed { field: Text, name: Text }
 
 pub NotListed is Shown {
@@ -127,4 +137,8 @@ pub fn Campaign.of(form: Form) -> Campaign {
   Campaign { starts_at, cap: form.cap, audience, listings }
 }
 
-pub fn Campaign.read(source: [u8]) -> Campaign { Campaign.of(json.decode_strict<Form>(source)) }
+pub fn Campaign.read(source: [u8]) -> Campaign {
+  claim if succeeds { result.starts_before_opt_outs() }
+
+  Campaign.of(json.decode_strict<Form>(source))
+}

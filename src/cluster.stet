@@ -27,6 +27,11 @@ pub type Cluster {
   claim every _, message in @in_flight { @world().is_true(message) }
   claim every method { @world().follows((old self).world()) }
   claim every method { identical(@coordinator.quiet, old @coordinator.quiet) }
+  claim every method except [opt_out] {
+    every follower: Follower {
+      @world().has_opted_out(follower) == (old self).world().has_opted_out(follower)
+    }
+  }
 
 pub spec fn Cluster.world(self) -> World {
   World { ledger: @coordinator.ledger, workers: @workers, inboxes: @inboxes }
@@ -39,6 +44,10 @@ pub fn Cluster.new(quiet: [QuietHours?], cap: Size, layout: Layout, now: Moment)
     and result.coordinator.quiet == quiet
   claim every follower, hours in quiet {
     result.world().mailbox(follower) is some(mailbox) and mailbox.quiet == hours
+  }
+
+  claim every follower: Follower {
+    not result.world().has_opted_out(follower) and not result.world().has_received(follower)
   }
 
   var inboxes = List.filled(layout.inboxes, Inbox())
@@ -135,6 +144,11 @@ pub fn Cluster.crash(edit self, worker: WorkerId, back_at: Moment) {
 
 pub fn Cluster.opt_out(edit self, follower: Follower) {
   claim @world().mailbox(follower) is some(mailbox) and mailbox.has_opted_out
+  claim every other: Follower {
+    @world().mailbox(other)?.delivery == (old self).world().mailbox(other)?.delivery
+      and (other == follower
+        or @world().has_opted_out(other) == (old self).world().has_opted_out(other))
+  }
 
   @inboxes[@home(follower)].opt_out(follower)
 }

@@ -70,6 +70,8 @@ fn print(fill: fn(fn([u8]) fails io.Error) fails io.Error) -> u8 {
 }
 
 fn simulate_and_print(campaign: Campaign, options: RunOptions, add: fn([u8]) fails io.Error) {
+  proved require campaign.starts_before_opt_outs()
+
   var simulation = Simulation(campaign, options.layout(), options.faults(), options.seed)
   while simulation.next() is some(happening) {
     if options.trace { add("{timeline.line(campaign, simulation, happening)}\n") }

@@ -36,6 +36,8 @@ fn Network.travel_time(edit self) -> Duration {
 
 // How long a message takes, and how long a second copy takes, if there is one. That's never first.
 pub fn Network.plan_trip(edit self) -> (Duration, Duration?) {
+  claim result.0 > 0s and (if result.1 is some(later) { later > result.0 })
+
   first = @travel_time()
   if roll(edit @rng, @faults.duplicates) { (first, first + @travel_time()) } else { (first, none) }
 }

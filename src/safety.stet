@@ -22,6 +22,10 @@ pub spec fn World.has_received(self, follower: Follower) -> Bool {
   @mailbox(follower) is some(mailbox) and mailbox.delivery is not none
 }
 
+pub spec fn World.has_opted_out(self, follower: Follower) -> Bool {
+  @mailbox(follower) is some(mailbox) and mailbox.has_opted_out
+}
+
 pub spec fn World.has_declined(self, follower: Follower) -> Bool {
   @mailbox(follower) is some(mailbox) and mailbox.has_opted_out and mailbox.delivery is none
 }

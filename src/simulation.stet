@@ -1,7 +1,7 @@
 // Runs a campaign on a cluster in simulated time. The same seed always gives the same run.
 import random
 import ./agenda { Agenda, Event }
-import ./campaign { Campaign }
+import ./campaign { Campaign, Person }
 import ./cluster { Cluster, Layout, MessageId, Node }
 import ./network { Faults, Network, roll, time_between }
 import ./protocol { Follower, Message, PortionId, WorkerId, send_time }
@@ -30,11 +30,45 @@ pub type Simulation {
   rng: random.Rng,
   machines: List<Machine>,
   coordinator_alarm: Moment? = none,
-  agenda: Agenda = Agenda(),
+  agenda: Agenda,
   pub readonly campaign: ProofOnly<Campaign>,
 }
   claim is_set_up_for(@cluster, @campaign)
   claim every method { identical(@campaign, old @campaign) }
+  // An opt-out is recorded no sooner than the campaign says, and nothing arrives from then on.
+  claim every follower: Follower {
+    if @cluster.world().has_opted_out(follower) { @campaign.opts_out_by(follower, @now) }
+  }
+  claim every follower: Follower {
+    if @cluster.world().mailbox(follower)?.delivery is some(delivery) {
+      not @campaign.opts_out_by(follower, delivery.at)
+    }
+  }
+  claim every at: Moment, event: Event {
+    if @agenda.has(at, event) {
+      at >= @now and (if event is :opt_out(follower) { @campaign.opts_out_by(follower, at) })
+    }
+  }
+
+spec fn Simulation.has_recorded_opt_outs(self) -> Bool {
+  every follower: Follower {
+    if @campaign.opts_out_by(follower, @now) { @cluster.world().has_opted_out(follower) }
+  }
+}
+
+// The run is counting on this event.
+spec fn Simulation.awaits(self, at: Moment, event: Event) -> Bool {
+  event is :opt_out(follower)
+    and @campaign.person(follower)?.opts_out_at == at
+    and not @cluster.world().has_opted_out(follower)
+}
+
+// This holds between events. It isn't one of the type's claims, as it lapses while one is handled.
+pub spec fn Simulation.is_on_track(self) -> Bool {
+  every at: Moment, event: Event {
+    if @awaits(at, event) { @agenda.has(at, event) }
+  }
+}
 
 // The nodes have the campaign's own cap, and each follower's own quiet hours.
 pub spec fn is_set_up_for(cluster: Cluster, campaign: Campaign) -> Bool {
@@ -50,8 +84,29 @@ pub spec fn is_set_up_for(cluster: Cluster, campaign: Campaign) -> Bool {
     }
 }
 
+fn opt_outs(people: [Person]) -> Agenda {
+  claim every at: Moment, event: Event {
+    result.has(at, event)
+      == (event is :opt_out(follower) and people.get(follower)?.opts_out_at == at)
+  }
+
+  var agenda = Agenda()
+  for follower, person in people {
+    invariant every at: Moment, event: Event {
+      agenda.has(at, event)
+        == (event is :opt_out(done) and done < follower and people[done].opts_out_at == at)
+    }
+
+    if person.opts_out_at is some(time) { agenda.add(time, :opt_out(follower)) }
+  }
+
+  agenda
+}
+
 pub fn Simulation.new(campaign: Campaign, layout: Layout, faults: Faults, seed: u64) -> Simulation {
-  claim identical(result.campaign, campaign)
+  proved require campaign.starts_before_opt_outs()
+
+  claim identical(result.campaign, campaign) and result.is_on_track()
 
   now = campaign.starts_at
   people = campaign.audience.values()
@@ -63,11 +118,8 @@ pub fn Simulation.new(campaign: Campaign, layout: Layout, faults: Faults, seed: 
     network: Network(faults, rng.next()),
     rng,
     machines: List.filled(layout.workers, Machine { free_at: now, up_at: now }),
+    agenda: opt_outs(people),
     campaign: proof_only(campaign),
-  }
-
-  for follower, person in people {
-    if person.opts_out_at is some(time) { simulation.agenda.add(time, :opt_out(follower)) }
   }
 
   for worker in 0..layout.workers { simulation.set_worker_alarm(worker) }
@@ -128,6 +180,8 @@ fn Simulation.is_down(self, node: Node) -> Bool {
 }
 
 fn Simulation.arrive(edit self, id: MessageId) -> Happening {
+  proved require @has_recorded_opt_outs()
+
   message = copy @cluster.in_flight[id]
   (from, to) = @cluster.route(message)
   if @network.drops(from, to, @now) or @is_down(to) {
@@ -169,6 +223,18 @@ fn Simulation.crash(edit self, worker: WorkerId, portion: PortionId) -> Happenin
 }
 
 fn Simulation.handle(edit self, event: Event) -> Happening? {
+  proved require every at: Moment, other: Event {
+    if @awaits(at, other) { @agenda.has(at, other) or (at == @now and other == event) }
+  }
+
+  proved require if event is :opt_out(follower) {
+    @campaign.opts_out_by(follower, @now)
+  } else {
+    @has_recorded_opt_outs()
+  }
+
+  claim @is_on_track()
+
   match event {
     :arrival(id, is_last_copy) => {
       happening = @arrive(id)
@@ -195,8 +261,20 @@ fn Simulation.handle(edit self, event: Event) -> Happening? {
 // Runs until something happens. Returns none once every node has stopped and the network is empty,
 // so stray messages get their chance to do harm after the campaign has finished.
 pub fn Simulation.next(edit self) -> Happening? {
+  proved require @is_on_track()
+
+  claim @is_on_track()
+
   loop {
+    invariant @is_on_track()
+
     if @finished_at is none and @cluster.coordinator.ledger.is_finished() { @finished_at = @now }
+    prove every follower: Follower {
+      if @campaign.person(follower)?.opts_out_at is some(time) {
+        @cluster.world().has_opted_out(follower) or @agenda.has(time, :opt_out(follower))
+      }
+    }
+
     appointment = try @agenda.take_next()
     @now = appointment.at
     if @handle(appointment.event) is some(happening) { return happening }

@@ -1,4 +1,3 @@
-import ./campaign { Person }
 import ./clock { QuietHours }
 import ./helpers { at, hours }
 
@@ -86,6 +85,12 @@ fn run_and_audit(
   simulation
 }
 
+fn run_calmly(campaign: Campaign) -> Simulation {
+  var simulation = Simulation(campaign, small, Faults {}, seed: 1)
+  while simulation.next() is not none {}
+  simulation
+}
+
 fn crowd(size: Size) -> List<Subject> {
   List.filled_by(size, number => Subject {
     habit: Habit.all[number % Habit.all.size],
@@ -138,4 +143,14 @@ test "with no faults, nothing is uncertain or handed off, and the workers share 
 
   // One worker would take six seconds.
   expect simulation.finished_at is some(time) and time < start + 2.5s
+}
+
+test "an opt-out stops an offer that arrives at the same moment, but not one that came just before" {
+  var campaign = campaign_of([Subject { habit: :sleepless, opts_out_after: none }], cap: 1)
+  arrival = (run_calmly(campaign).cluster.delivery(0) else panic("nothing stops it")).at
+
+  campaign.audience["0"].opts_out_at = arrival
+  expect run_calmly(campaign).cluster.delivery(0) is none
+  campaign.audience["0"].opts_out_at = arrival + 1us
+  expect run_calmly(campaign).cluster.delivery(0)?.at == arrival
 }
