@@ -24,9 +24,18 @@ pub type Cluster {
   claim @world().workers_are_honest()
   claim @world().deliveries_were_offered()
   claim @world().ledger_is_true()
+  // No worker stops before the campaign has finished.
+  claim every worker in @workers {
+    if worker.is_dismissed() { @coordinator.ledger.is_finished() }
+  }
   claim every _, message in @in_flight { @world().is_true(message) }
   claim every method { @world().follows((old self).world()) }
   claim every method { identical(@coordinator.quiet, old @coordinator.quiet) }
+  claim every method {
+    if (old @coordinator).ledger.is_finished() {
+      identical(@coordinator.ledger, old @coordinator.ledger)
+    }
+  }
   claim every method except [opt_out] {
     every follower: Follower {
       @world().has_opted_out(follower) == (old self).world().has_opted_out(follower)

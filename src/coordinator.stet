@@ -52,6 +52,10 @@ pub type Coordinator {
     @watchlist.has_chore(:expire(worker, grant.portion))
   }
   claim is_heap(@watchlist.reminders.items(), is_due_before)
+  // A finished campaign's account never changes.
+  claim every method {
+    if (old @ledger).is_finished() { identical(@ledger, old @ledger) }
+  }
 
 spec fn Watchlist.has_chore(self, chore: Chore) -> Bool {
   any reminder in @reminders.items() { reminder.chore == chore }
@@ -263,6 +267,7 @@ fn Coordinator.next_assignment(edit self, worker: WorkerId, now: Moment) -> Mess
 pub fn Coordinator.on_report(edit self, report: Report, now: Moment) -> Message {
   claim @ledger.follows(old @ledger, ticket => reported_ending(report, ticket))
   claim result is :grant(_) | :rest(_, _) | :dismiss(_)
+  claim (result is :dismiss(_)) == @ledger.is_finished()
   claim if result is :grant(grant) { is_backed(grant, @ledger) }
 
   // If there's work, the worker gets some, unless it has just handed back leftovers.

@@ -67,7 +67,8 @@ pub spec fn World.is_true(self, message: Message) -> Bool {
     :grant(grant) => is_backed(grant, @ledger)
     :offer(ticket) => @was_offered(ticket)
     :receipt(ticket, verdict) | :finding(ticket, verdict) => @bears_out(ticket, verdict)
-    :rest(_, _) | :dismiss(_) | :check(_) => true
+    :dismiss(_) => @ledger.is_finished()
+    :rest(_, _) | :check(_) => true
   }
 }
 

@@ -55,12 +55,16 @@ pub fn Worker.new(id: WorkerId, now: Moment) -> Worker { Worker { id, activity: 
 
 pub fn Worker.is_sending(self) -> Bool { @activity is :sending(_) }
 
+pub spec fn Worker.is_dismissed(self) -> Bool { @activity is :dismissed }
+
 fn Worker.ticket(self, follower: Follower) -> Ticket {
   Ticket { worker: @id, portion: @portion, follower }
 }
 
 // When `step` next has something to do. That may be in the past.
 pub fn Worker.due(self) -> Moment? {
+  claim (result is none) == @is_dismissed()
+
   match @activity {
     :sending(deadline) => min(deadline, @errands.first()?.due else Moment.epoch())
     :reporting(due) => due
