@@ -122,6 +122,13 @@ pub fn Cluster.deliver(edit self, id: MessageId, now: Moment) -> MessageId? {
     }
   }
 
+  // It changes no worker but its receiver, and the coordinator only if that's the receiver.
+  spec receiver = (old self).route((old @in_flight)[id]).1
+  claim receiver == :coordinator or identical(@coordinator, old @coordinator)
+  claim every number, worker in @workers {
+    receiver == :worker(number) or identical(worker, (old @workers)[number])
+  }
+
   match @in_flight[id] {
     :report(report) => {
       reply = @coordinator.on_report(report, now)

@@ -33,6 +33,7 @@ pub type Simulation {
   agenda: Agenda,
   pub readonly campaign: ProofOnly<Campaign>,
 }
+  claim @machines.size == @cluster.workers.size > 0
   claim is_set_up_for(@cluster, @campaign)
   claim every method { identical(@campaign, old @campaign) }
   // An opt-out is recorded no sooner than the campaign says, and nothing arrives from then on.
@@ -49,6 +50,12 @@ pub type Simulation {
       at >= @now and (if event is :opt_out(follower) { @campaign.opts_out_by(follower, at) })
     }
   }
+  claim if @finished_at is some(end) {
+    @cluster.coordinator.ledger.is_finished()
+      and every follower, status in @cluster.coordinator.ledger.statuses {
+        if status is :opted_out { @campaign.opts_out_by(follower, end) }
+      }
+  }
 
 spec fn Simulation.has_recorded_opt_outs(self) -> Bool {
   every follower: Follower {
@@ -58,16 +65,30 @@ spec fn Simulation.has_recorded_opt_outs(self) -> Bool {
 
 // The run is counting on this event.
 spec fn Simulation.awaits(self, at: Moment, event: Event) -> Bool {
-  event is :opt_out(follower)
-    and @campaign.person(follower)?.opts_out_at == at
-    and not @cluster.world().has_opted_out(follower)
+  match event {
+    :opt_out(follower) =>
+      @campaign.person(follower)?.opts_out_at == at and not @cluster.world().has_opted_out(follower)
+    :worker_alarm(worker) => @machines.get(worker)?.alarm == at
+    :coordinator_alarm => @coordinator_alarm == at
+    :arrival(_, _) | :slowdown(_) | :crash(_, _) => false
+  }
+}
+
+spec fn Simulation.lacks(self, at: Moment, event: Event) -> Bool {
+  @awaits(at, event) and not @agenda.has(at, event)
+}
+
+// Each node that has something left to do has an alarm.
+spec fn Simulation.alarms_are_set(self) -> Bool {
+  (if @cluster.coordinator.due() is not none { @coordinator_alarm is not none })
+    and every id, worker in @cluster.workers {
+      worker.is_dismissed() or @machines.get(id)?.alarm is not none
+    }
 }
 
 // This holds between events. It isn't one of the type's claims, as it lapses while one is handled.
 pub spec fn Simulation.is_on_track(self) -> Bool {
-  every at: Moment, event: Event {
-    if @awaits(at, event) { @agenda.has(at, event) }
-  }
+  @alarms_are_set() and every at: Moment, event: Event { not @lacks(at, event) }
 }
 
 // The nodes have the campaign's own cap, and each follower's own quiet hours.
@@ -122,7 +143,13 @@ pub fn Simulation.new(campaign: Campaign, layout: Layout, faults: Faults, seed: 
     campaign: proof_only(campaign),
   }
 
-  for worker in 0..layout.workers { simulation.set_worker_alarm(worker) }
+  for worker in 0..layout.workers {
+    invariant every at: Moment, event: Event { not simulation.lacks(at, event) }
+    invariant every done in 0..worker { simulation.machines[done].alarm is not none }
+
+    simulation.set_worker_alarm(worker)
+  }
+
   simulation
 }
 
@@ -180,7 +207,9 @@ fn Simulation.is_down(self, node: Node) -> Bool {
 }
 
 fn Simulation.arrive(edit self, id: MessageId) -> Happening {
-  proved require @has_recorded_opt_outs()
+  proved require @has_recorded_opt_outs(), @is_on_track()
+
+  claim @is_on_track()
 
   message = copy @cluster.in_flight[id]
   (from, to) = @cluster.route(message)
@@ -223,8 +252,9 @@ fn Simulation.crash(edit self, worker: WorkerId, portion: PortionId) -> Happenin
 }
 
 fn Simulation.handle(edit self, event: Event) -> Happening? {
+  proved require @alarms_are_set()
   proved require every at: Moment, other: Event {
-    if @awaits(at, other) { @agenda.has(at, other) or (at == @now and other == event) }
+    if @lacks(at, other) { at == @now and other == event }
   }
 
   proved require if event is :opt_out(follower) {
@@ -265,6 +295,9 @@ pub fn Simulation.next(edit self) -> Happening? {
 
   claim @is_on_track()
 
+  // A run never ends without an account.
+  claim if result is none { @finished_at is not none }
+
   loop {
     invariant @is_on_track()
 
@@ -275,6 +308,7 @@ pub fn Simulation.next(edit self) -> Happening? {
       }
     }
 
+    prove if @machines[0].alarm is some(time) { @agenda.has(time, :worker_alarm(0)) }
     appointment = try @agenda.take_next()
     @now = appointment.at
     if @handle(appointment.event) is some(happening) { return happening }
