@@ -2,24 +2,59 @@
 import unicode
 import ./campaign { Campaign }
 import ./clock { stamp }
+import ./guarantees { deliveries, the_final_account_is_true, ledger_brackets_deliveries }
 import ./ledger { Outcome }
 import ./protocol { Follower }
 import ./simulation { Simulation }
 
 // Returns the name, the outcome and any time of delivery, separated by tabs.
 pub fn follower_line(campaign: Campaign, simulation: Simulation, follower: Follower) -> Text {
+  proved require simulation.has_finished(campaign), follower < campaign.audience.size
+
+  // The line is true to the follower's mailbox, and gives a true reason if that's empty.
+  spec name = campaign.audience.key_at(follower)
+  spec world = simulation.cluster.world()
+  claim if world.mailbox(follower)?.delivery is some(received) {
+    result == "{name}\tdelivered\t{stamp(received.at)}"
+  } else {
+    (result == "{name}\topted out"
+        and simulation.finished_at is some(end)
+        and campaign.opts_out_by(follower, end))
+      or (result == "{name}\tover the cap" and deliveries(world) == campaign.cap)
+  }
+
+  proof the_final_account_is_true(simulation.cluster, follower)
   outcome = simulation.cluster.coordinator.ledger.outcome(follower)
   line = "{campaign.audience.key_at(follower)}\t{outcome.label}"
   delivery = simulation.cluster.delivery(follower) else return line
   "{line}\t{stamp(delivery.at)}"
 }
 
+fn total(simulation: Simulation, outcome: Outcome) -> Size {
+  proved require simulation.finished_at is not none
+
+  claim if outcome == :delivered { result == deliveries(simulation.cluster.world()) }
+
+  proof ledger_brackets_deliveries(simulation.cluster)
+  ledger = simulation.cluster.coordinator.ledger
+  var count = 0
+  for follower in 0..ledger.statuses.size {
+    invariant if outcome == :delivered {
+      count == ledger.statuses[..follower].count(status => status is :delivered)
+    }
+
+    if ledger.outcome(follower) == outcome { count += 1 }
+  }
+
+  count
+}
+
 fn row(label: Str, count: Int) -> List<Text> { [label, count.with_commas()] }
 
 pub fn summary(campaign: Campaign, simulation: Simulation) -> Text {
+  proved require simulation.has_finished(campaign)
+
   coordinator = simulation.cluster.coordinator
-  outcomes =
-    List.filled_by(campaign.audience.size, follower => coordinator.ledger.outcome(follower))
   var rows: List<List<Text>> = [
     row("list entries", campaign.listings),
     row("cap", campaign.cap),
@@ -27,7 +62,7 @@ pub fn summary(campaign: Campaign, simulation: Simulation) -> Text {
   ]
 
   for outcome in Outcome.all {
-    rows.push(row("  {outcome.label}", outcomes.count(each => each == outcome)))
+    rows.push(row("  {outcome.label}", total(simulation, outcome)))
   }
 
   rows.append([

@@ -1,11 +1,13 @@
 // What a business can rely on. These hold in every state that a cluster can reach, whatever was
 // lost, repeated, delayed or crashed on the way. The followers' own rules are claims on `Mailbox`.
+import ./clock { is_quiet }
 import ./cluster { Cluster }
 import ./protocol { Follower, Ticket }
 import ./safety { World }
+import ./simulation { Simulation }
 
 // This counts what's in the mailboxes, and not what the coordinator believes.
-spec fn deliveries(world: World) -> Int {
+pub spec fn deliveries(world: World) -> Int {
   range_list(0, world.ledger.statuses.size)
     .count(follower => world.has_received(Follower(follower)))
 }
@@ -44,8 +46,22 @@ pub proof fn the_final_account_is_true(cluster: Cluster, follower: Follower) {
   ledger_brackets_deliveries(cluster)
 }
 
+// This judges a run by the campaign itself, and not by what the nodes were told.
+pub proof fn a_run_honors_its_campaign(simulation: Simulation, follower: Follower) {
+  spec campaign = simulation.campaign
+  spec world = simulation.cluster.world()
+  claim deliveries(world) <= campaign.cap
+  claim if world.mailbox(follower)?.delivery is some(delivery) {
+    campaign.person(follower) is some(person)
+      and not is_quiet(person.quiet, delivery.at)
+      and (if person.opts_out_at is some(time) { delivery.at < time })
+  }
+
+  the_cap_is_never_exceeded(simulation.cluster)
+}
+
 // The mailboxes hold all that the ledger calls delivered, and at most its held tickets besides.
-proof fn ledger_brackets_deliveries(cluster: Cluster) {
+pub proof fn ledger_brackets_deliveries(cluster: Cluster) {
   spec ledger = cluster.coordinator.ledger
   claim ledger.delivered <= deliveries(cluster.world()) <= ledger.delivered + ledger.held
 

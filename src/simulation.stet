@@ -92,7 +92,7 @@ pub spec fn Simulation.is_on_track(self) -> Bool {
 }
 
 // The nodes have the campaign's own cap, and each follower's own quiet hours.
-pub spec fn is_set_up_for(cluster: Cluster, campaign: Campaign) -> Bool {
+spec fn is_set_up_for(cluster: Cluster, campaign: Campaign) -> Bool {
   cluster.coordinator.ledger.cap == campaign.cap
     and cluster.coordinator.ledger.statuses.size == campaign.audience.size
     and cluster.coordinator.quiet.size == campaign.audience.size
@@ -103,6 +103,10 @@ pub spec fn is_set_up_for(cluster: Cluster, campaign: Campaign) -> Bool {
           and cluster.coordinator.quiet[follower] == person.quiet
       }
     }
+}
+
+pub spec fn Simulation.has_finished(self, campaign: Campaign) -> Bool {
+  identical(@campaign, campaign) and @finished_at is not none
 }
 
 fn opt_outs(people: [Person]) -> Agenda {
