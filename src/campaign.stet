@@ -138,6 +138,10 @@ pub fn Campaign.of(form: Form) -> Campaign {
 }
 
 pub fn Campaign.read(source: [u8]) -> Campaign {
+  claim if succeeds {
+    identical(result, Campaign.of(json.decode_strict<Form>(source)))
+  }
+
   claim if succeeds { result.starts_before_opt_outs() }
 
   Campaign.of(json.decode_strict<Form>(source))

@@ -12,6 +12,11 @@ import ./sample
 import ./simulation { Simulation }
 import ./timeline
 
+// The campaign that's simulated is the one that was read.
+claim before Simulation.new(simulated, _, _, _) {
+  last Campaign.read returned written and identical(simulated, written)
+}
+
 // Simulates workers that send an announcement to a campaign's followers.
 type Command =
   | run(campaign: cli.FileOrDash, RunOptions)  // run a campaign, and account for every follower
