@@ -1,10 +1,12 @@
 #!/usr/bin/env python3
-"""Runs a million followers through the built program, and audits its account against the campaign."""
+"""Runs large campaigns through the built program, and audits each account against its campaign."""
 import json
 import os
 import subprocess
 
-FOLLOWERS = 1_000_000
+DAY = 86_400_000  # Times are whole milliseconds, so that ties compare exactly.
+OUTCOMES = ("delivered", "opted out", "over the cap")
+STORM = "--loss 20 --duplicates 20 --delays 20 --outages 20 --slowdowns 30 --crashes 30".split()
 
 
 def program(*arguments, source=None):
@@ -12,39 +14,68 @@ def program(*arguments, source=None):
     return subprocess.run(command, input=source, stdout=subprocess.PIPE, check=True).stdout
 
 
-def seconds(time):
-    return sum(float(part) * unit for part, unit in zip(time.split(":"), (3600, 60, 1)))
+def time_of_day(text):
+    parts = text.replace(".", ":").split(":")
+    return sum(int(part) * unit for part, unit in zip(parts, (3_600_000, 60_000, 1000, 1)))
 
 
-def is_quiet(hours, time):
-    start, end = map(seconds, hours.split("-"))
-    return start <= time < end if start < end else not end <= time < start
+def moment(stamp):
+    _, day, time = stamp.split(" ")
+    return (int(day) - 1) * DAY + time_of_day(time)
 
 
-source = program("sample", str(FOLLOWERS))
-campaign = json.loads(source)
-output = program("run", "-", "--followers", source=source).decode()
-rows = [line.split("\t") for line in output.split("\n\n")[0].split("\n")]
+def is_quiet(hours, now):
+    start, end = map(time_of_day, hours.split("-"))
+    return start <= now % DAY < end if start < end else not end <= now % DAY < start
 
-listed = {name for names in campaign["lists"].values() for name in names}
-assert len(rows) == len(listed) == FOLLOWERS
-assert {row[0] for row in rows} == listed
 
-counts = {"delivered": 0, "opted out": 0, "over the cap": 0}
-start = seconds(campaign["starts_at"])
-for name, outcome, *stamp in rows:
-    counts[outcome] += 1
-    assert bool(stamp) == (outcome == "delivered"), name
-    if outcome == "opted out":
-        assert name in campaign["opt_outs"], name
-    if outcome == "delivered":
-        _, day, time = stamp[0].split(" ")
-        if name in campaign["quiet_hours"]:
-            assert not is_quiet(campaign["quiet_hours"][name], seconds(time)), name
-        if name in campaign["opt_outs"]:
-            elapsed = (int(day) - 1) * 86400 + seconds(time) - start
-            assert elapsed < campaign["opt_outs"][name], name
+def read_summary(summary):
+    span, *lines = summary.split("\n")
+    start, end = map(moment, span.split(" to "))
+    rows = [line.strip().rsplit(None, 1) for line in lines]
+    return start, end, [(label, int(count.replace(",", ""))) for label, count in rows]
 
-# More people would accept it than the cap allows, so it has to be met exactly.
-assert counts["delivered"] == campaign["cap"], counts
-assert counts["opted out"] > 0 and counts["over the cap"] > 0, counts
+
+def run_and_audit(source, followers, *options):
+    campaign = json.loads(source)
+    output = program("run", "-", "--followers", *options, source=source).decode()
+    account, summary, _ = output.split("\n\n")
+    rows = [line.split("\t") for line in account.split("\n")]
+    start, end, totals = read_summary(summary)
+    assert start == time_of_day(campaign["starts_at"])
+
+    entries = [name for names in campaign["lists"].values() for name in names]
+    assert len(rows) == followers
+    assert [row[0] for row in rows] == list(dict.fromkeys(entries))
+
+    opt_outs = {name: start + 1000 * after for name, after in campaign["opt_outs"].items()}
+    counts = dict.fromkeys(OUTCOMES, 0)
+    for name, outcome, *stamp in rows:
+        counts[outcome] += 1
+        assert bool(stamp) == (outcome == "delivered"), name
+        if outcome == "opted out":
+            assert name in opt_outs and opt_outs[name] <= end, name
+        if outcome == "delivered":
+            arrival = moment(stamp[0])
+            assert start <= arrival <= end, name
+            if name in campaign["quiet_hours"]:
+                assert not is_quiet(campaign["quiet_hours"][name], arrival), name
+            if name in opt_outs:
+                assert arrival < opt_outs[name], name
+
+    sizes = [("list entries", len(entries)), ("cap", campaign["cap"]), ("followers", followers)]
+    assert totals == sizes + list(counts.items()), totals
+
+    # More people would accept it than the cap allows, so it has to be met exactly.
+    assert counts["delivered"] == campaign["cap"], counts
+    assert counts["opted out"] > 0 and counts["over the cap"] > 0, counts
+    return end
+
+
+run_and_audit(program("sample", "1000000"), 1_000_000)
+
+# A sample's opt-outs all come in its first ten minutes. Here many more come long after its end.
+campaign = json.loads(program("sample", "20000", "--seed", "2"))
+for name in campaign["lists"]["coupon_club"]:
+    campaign["opt_outs"].setdefault(name, 30 * 86_400)
+assert run_and_audit(json.dumps(campaign).encode(), 20_000, *STORM) < 30 * DAY
