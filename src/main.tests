@@ -91,3 +91,96 @@ test "the trace tells of a crash and its checks, and doesn't change the run" wit
     }
   })
 }
+
+test "each option reaches the setting that it names" (options: RunOptions) {
+  Layout { workers, inboxes, portion_size } = options.layout()
+  expect [workers, inboxes, portion_size] == [options.workers, options.inboxes, options.portion]
+  Faults { loss, duplicates, delays, outages, slowdowns, crashes } = options.faults()
+  expect [loss, duplicates, delays] == [options.loss, options.duplicates, options.delays]
+  expect [outages, slowdowns, crashes] == [options.outages, options.slowdowns, options.crashes]
+}
+
+fn printed_total(output: Str, label: Str) -> Int? {
+  line = try output.lines().first_where(each => each.trim().starts_with("{label}  "))
+  line.trim().trim_prefix(label).trim().replace(",", "").to_int()
+}
+
+test "a sample can be run, and has the cap that was asked for" with scenarios {
+  (option, cap) = each(("", 45), (" --cap 7", 7), (" --cap 0", 0))
+  with_tool(() => {
+    output = run_command("run -", input: run_command("sample 50{option}").stdout).stdout
+    expect printed_total(output, "followers") == 50 and printed_total(output, "cap") == cap
+  })
+}
+
+test "the totals of mishaps agree with the trace" with scenarios {
+  command = "run - --trace --portion 5 --loss 10 --slowdowns 60 --crashes 30"
+  with_tool(() => {
+    output = run_command(command, input: run_command("sample 100").stdout).stdout
+    for (label, words) in [
+      ("worker slowdowns", " slows down"),
+      ("worker crashes", " crashes"),
+      ("messages lost", " LOST "),
+    ] {
+      told = output.lines().count(line => line.starts_with("day ") and line.contains(words))
+      expect told > 0 and printed_total(output, label) == told
+    }
+  })
+}
+
+// What a campaign that starts at 23:00 says of one person, and how their outcome begins if they're
+// reached while the cap has room.
+table Role  | quiet: Str?   | opt_out: Int? | if_reached: Str {
+  awake     | none          | none          | "delivered\tday 1 23:"
+  napper    | "13:00-23:00" | none          | "delivered\tday 1 23:"
+  gone      | none          | 0             | "opted out"
+  leaving   | none          | 3600          | "delivered\tday 1 23:"
+  sleeper   | "23:00-07:00" | none          | "delivered\tday 2 07:"
+  lingering | "22:00-07:00" | 200_000       | "delivered\tday 2 07:"
+  restless  | "22:00-07:00" | 28_800        | "opted out"
+}
+
+fn campaign_text(roles: [Role], cap: Int) -> Text {
+  var names = List<Text>(), quiet = List<Text>(), opt_outs = List<Text>()
+  for number, role in roles {
+    name = json.quote("손님{number}")
+    if role.quiet is some(hours) { quiet.push("{name}: {json.quote(hours)}") }
+    if role.opt_out is some(seconds) { opt_outs.push("{name}: {seconds}") }
+    names.push(name)
+  }
+
+  """
+    \{
+      "starts_at": "23:00", "cap": {cap},
+      "lists": \{"some": [{names.first_items(2).join(",")}], "all": [{names.join(",")}]},
+      "quiet_hours": \{{quiet.join(",")}},
+      "opt_outs": \{{opt_outs.join(",")}}
+    }
+    """
+}
+
+type Roles = List<Role> where it.size <= 16
+type SmallCap = Int where 0 <= it <= 16
+
+test "the printed account agrees with a plain model" (roles: Roles, cap: SmallCap, seed: u32)
+    with scenarios {
+  faults = "--loss 20 --duplicates 20 --delays 10 --slowdowns 30 --crashes 30"
+  command = "run - --followers --workers 3 --portion 2 --seed {seed} {faults}"
+  with_tool(() => {
+    output = run_command(command, input: campaign_text(roles, cap)).stdout
+    lines = copy output.lines()[..roles.size]
+    willing = roles.count(role => role.if_reached.starts_with("delivered"))
+    for number, role in roles {
+      expect lines[number].starts_with("손님{number}\t{role.if_reached}")
+        or (willing >= cap and lines[number] == "손님{number}\tover the cap")
+    }
+
+    // Sleepers keep no place under the cap, but get whatever is left of it.
+    awake = roles.count(role => role.if_reached.contains("day 1"))
+    expect lines.count(line => line.contains("day 1")) == min(awake, cap)
+    expect printed_total(output, "delivered") == min(willing, cap)
+    for outcome in ["delivered", "opted out", "over the cap"] {
+      expect printed_total(output, outcome) == lines.count(line => line.contains(outcome))
+    }
+  })
+}
