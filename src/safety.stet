@@ -107,6 +107,15 @@ pub spec fn World.ledger_is_true(self) -> Bool {
   }
 }
 
+// Each delivery since `before` carries this time. If that's none, there has been no delivery.
+pub spec fn World.only_delivered_at(self, before: World, time: Moment?) -> Bool {
+  every follower: Follower {
+    if @mailbox(follower)?.delivery is some(delivery) {
+      before.has_received(follower) or delivery.at == time
+    }
+  }
+}
+
 // Each node has only changed in the ways that its own rules allow.
 pub spec fn World.follows(self, before: World) -> Bool {
   @ledger.cap == before.ledger.cap

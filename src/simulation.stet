@@ -214,6 +214,7 @@ fn Simulation.arrive(edit self, id: MessageId) -> Happening {
   proved require @has_recorded_opt_outs(), @is_on_track()
 
   claim @is_on_track()
+  claim @cluster.world().only_delivered_at((old @cluster).world(), @now)
 
   message = copy @cluster.in_flight[id]
   (from, to) = @cluster.route(message)
@@ -299,11 +300,16 @@ pub fn Simulation.next(edit self) -> Happening? {
 
   claim @is_on_track()
 
+  // A delivery carries the time on the simulation's clock, and the campaign's end is set only once.
+  claim @cluster.world().only_delivered_at((old @cluster).world(), @now)
+  claim if old @finished_at is not none { @finished_at == old @finished_at }
+
   // A run never ends without an account.
   claim if result is none { @finished_at is not none }
 
   loop {
     invariant @is_on_track()
+    invariant @cluster.world().only_delivered_at((old @cluster).world(), none)
 
     if @finished_at is none and @cluster.coordinator.ledger.is_finished() { @finished_at = @now }
     prove every follower: Follower {
