@@ -255,6 +255,11 @@ fn Coordinator.next_assignment(edit self, worker: WorkerId, now: Moment) -> Mess
   claim result is :rest(_, _) or (result is :grant(grant) and is_backed(grant, @ledger))
   claim if result is :rest(_, _) { not @has_work(now) }
 
+  // A worker only rests for long if no share is out, and then only until the first sleeper wakes.
+  claim if result is :rest(_, until) and until > now + poll_time {
+    @ledger.held == 0 and every sleeper in @sleepers.items() { until <= sleeper.wakes }
+  }
+
   // A worker that still has a lease hasn't heard of it.
   if @watchlist.leases.get(worker) is some(grant) { return :grant(grant) }
   @wake_sleepers(now)

@@ -77,3 +77,35 @@ test "a worker that comes back from a crash has its tickets checked at once" {
   expect granted(coordinator.hear(0, 1)) == [2, 3]
   expect coordinator.checks(noon) == [0, 1]
 }
+
+test "a report that comes after its lease ran out leaves the worker's next lease alone" {
+  var coordinator = five_followers(cap: 5)
+  _ = coordinator.hear(0)
+  later = noon + 1m
+  expect coordinator.checks(later) == [0, 1]
+  second = coordinator.hear(0, now: later)
+  expect granted(second) == [2, 3]
+
+  expect coordinator.hear(0, 1, [(0, :answered(:delivered)), (1, :uncertain)], later) == second
+  expect coordinator.checks(later + retry_time) == [1]
+  expect coordinator.checks(later + 1m) == [1, 2, 3]
+  expect coordinator.tally == Tally { uncertain: 4 }
+}
+
+test "a repeated report is only counted once" {
+  var coordinator = Coordinator([none, hours("11:00-13:00"), none], cap: 3, portion_size: 3)
+  _ = coordinator.hear(0)
+  for _ in 0..2 {
+    _ = coordinator.hear(0, 1, [(0, :unsent), (1, :set_aside), (2, :uncertain)])
+  }
+
+  expect coordinator.tally == Tally { set_aside: 1, handed_off: 1, uncertain: 1 }
+}
+
+test "a sleeper who has woken goes ahead of those who were listed later" {
+  var coordinator = five_followers(cap: 5)
+  _ = coordinator.hear(0)
+  _ = coordinator.hear(0, 1, [(0, :unsent), (1, :set_aside)])
+  (now, expected) = each((at("13:00") - 1us, [0, 2]), (at("13:00"), [0, 1]))
+  expect granted(coordinator.hear(1, now: now)) == expected
+}

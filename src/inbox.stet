@@ -72,6 +72,14 @@ pub fn Inbox.add_mailbox(edit self, follower: Follower, quiet: QuietHours?) {
 
 // A worker asks to deliver the announcement.
 pub fn Inbox.offer(edit self, ticket: Ticket, now: Moment) -> Verdict {
+  // Refusing everything would keep the other rules, so this says what has to be accepted.
+  spec mailbox = (old @mailboxes)[ticket.follower]
+  claim if ticket.portion > mailbox.closed_through
+      and not mailbox.has_opted_out
+      and not is_quiet(mailbox.quiet, now) {
+    result == :delivered and @mailboxes[ticket.follower].delivery is not none
+  }
+
   @mailboxes[ticket.follower].offer(ticket, now)
 }
 
