@@ -22,6 +22,8 @@
 - A share that isn't used, as for someone who has opted out, goes to somebody else.
 - Only inboxes know of opt-outs, so someone who opted out and was never reached is `over the cap`.
   Someone who opts out after getting the announcement stays `delivered`.
+- An opt-out stops an offer that arrives at the same moment. One that's set for more than about 18,000
+  years on, where the clock ends, is recorded then.
 - A campaign is refused if it has an unknown or repeated field, an empty name or one with control
   characters, or quiet hours or an opt-out for someone who is on no list.
 - The coordinator and the inbox nodes can be cut off for a time, but never lose what they know.

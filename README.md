@@ -43,24 +43,46 @@ src/cluster.stet joins the nodes, and src/simulation.stet drives them.
 
 ## What's proved
 
-These hold for any number of nodes, and for any order of lost, repeated and late messages and worker
-crashes. They assume that the coordinator and the inboxes keep their state. The last four are stated in
-src/guarantees.stet, and src/safety.stet has the argument.
+The proofs assume that the coordinator and the inboxes keep their state. They're about calls that
+return, so they don't rule out a panic or a run that goes on forever.
 
-- The audience has everyone who is on a list, once, and nobody else.
+**The nodes.** These hold for any number of nodes, and for any order of lost, repeated and late
+messages and worker crashes. src/guarantees.stet states those about the cap, and src/safety.stet has
+the argument.
+
 - A mailbox accepts the announcement at most once, never in its quiet hours, and never after it has
-  recorded an opt-out.
+  recorded an opt-out. Otherwise it accepts any ticket that's newer than those it has canceled.
 - The mailboxes never hold more announcements than the cap.
 - A send that has arrived, or still could, holds its share or is counted as delivered.
-- In a finished campaign, the `delivered` followers are exactly those whose mailbox has it, and each
-  `opted out` one has an opt-out on record.
-- Nobody is `over the cap` unless the mailboxes hold exactly as many as the cap.
+- The coordinator forgets nobody. Each waiting follower is ready or set aside. Each held ticket is in a
+  lease that has an expiry, or has a reminder to check it.
+- If the cap has room and somebody is ready or due to wake, a worker that asks is granted a portion,
+  unless it's handing back leftovers.
+- No worker stops before the campaign has finished, and after that no outcome changes.
+
+**A run.** These hold for any campaign, options and seed. They begin at the decoded JSON
+(src/campaign.stet), and end at the text of each follower's line (src/account.stet).
+
+- The audience has everyone who is on a list, once, and nobody else. A decoded campaign is refused
+  just when it has quiet hours or an opt-out for someone who is on no list.
+- The nodes have the campaign's own cap, and each person's own quiet hours.
+- By the simulation's clock, nobody gets it in those hours, or from their opt-out's time on.
+- If a run ends, its campaign has finished, so there's an account to give.
+- A line says `delivered`, with the time, just when that follower's mailbox has it. It says `opted out`
+  only if the opt-out came by the campaign's end, and `over the cap` only if the mailboxes hold exactly
+  as many as the cap.
+- The count behind the `delivered` total is the number of mailboxes that have it.
 
 ## What's only tested
 
-- That a campaign finishes, that sleepers are tried again when they wake, and that leftovers move on.
-- Reading the campaign, and passing its cap, quiet hours, opt-outs and times to the nodes.
-- The simulated faults, and the printing of the account and the trace.
+- That a run does end, and how soon. So it's only tested that sleepers are really tried again when they
+  wake, that leftovers move on, and that checks are repeated until they're answered.
+- Decoding the JSON and its times of day, and passing on the command's options. Names, times and the
+  ranges of numbers are checked at run time, as they're read.
+- That shares go out in the order of the lists, and that workers set sleepers aside.
+- The simulated faults.
+- Printing each line once, the writing of times, the table of totals, and the trace.
 
-The tests audit the inboxes after generated campaigns and storms of faults, and test/large.py audits
-the printed account of a million followers.
+The tests audit the inboxes after generated campaigns and storms of faults, and compare the command's
+output with a plain model. test/large.py audits the printed lines and outcome totals of a million
+followers, and of a stormy campaign in which many opt out only after its end.
