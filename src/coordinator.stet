@@ -217,7 +217,7 @@ fn Coordinator.new_grant(edit self, worker: WorkerId, now: Moment) -> Grant {
   proved require @ledger.has_room(), not @ready.is_empty(), not @watchlist.leases.has(worker)
 
   claim @ledger.only_lent(old @ledger) and is_backed(result, @ledger)
-  claim result.recipients.size > 0
+  claim result.recipients.size > 0 and passes_on(result, @quiet)
 
   // Nobody who is ready is passed over for someone who was listed later.
   claim every recipient in result.recipients {
@@ -253,6 +253,7 @@ fn Coordinator.new_grant(edit self, worker: WorkerId, now: Moment) -> Grant {
 fn Coordinator.next_assignment(edit self, worker: WorkerId, now: Moment) -> Message {
   claim @ledger.only_lent(old @ledger)
   claim result is :rest(_, _) or (result is :grant(grant) and is_backed(grant, @ledger))
+  claim if result is :grant(grant) { grant.recipients.size > 0 and passes_on(grant, @quiet) }
   claim if result is :rest(_, _) { not @has_work(now) }
 
   // A worker only rests for long if no share is out, and then only until the first sleeper wakes.
