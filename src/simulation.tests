@@ -154,3 +154,12 @@ test "an opt-out stops an offer that arrives at the same moment, but not one tha
   campaign.audience["0"].opts_out_at = arrival + 1us
   expect run_calmly(campaign).cluster.delivery(0)?.at == arrival
 }
+
+test "workers crash even in portions where everyone is asleep" {
+  sleepers = List.filled(2000, Subject { habit: :seldom_awake, opts_out_after: none })
+  var simulation = Simulation(campaign_of(sleepers, 2000), small, Faults { crashes: 90 }, seed: 1)
+
+  // A hundred portions go out before anyone wakes.
+  while simulation.cluster.coordinator.last_portion <= 100 { expect simulation.next() is not none }
+  expect 80 <= simulation.mishaps.crashes < 100
+}
