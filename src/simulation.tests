@@ -163,3 +163,31 @@ test "workers crash even in portions where everyone is asleep" {
   while simulation.cluster.coordinator.last_portion <= 100 { expect simulation.next() is not none }
   expect 80 <= simulation.mishaps.crashes < 100
 }
+
+// Allows six standard deviations, and four more mishaps for the long tail of a rare one. Luck alone
+// all but never goes beyond that.
+fn is_near_rate(count: Int, tries: Int, chance: network.Percent) -> Bool {
+  if chance == 0 { return count == 0 }
+  rate = F64(chance) / 100.0
+  expected = rate * F64(tries)
+  (F64(count) - expected).abs() <= 6.0 * (expected * (1.0 - rate)).sqrt() + 4.0
+}
+
+test "workers slow down and crash as often as was asked, whoever is in their portions" (
+  kinds: (Subject, Subject),
+  portion_size: Several,
+  slowdowns: network.Percent,
+  crashes: network.Percent,
+  seed: u64,
+) {
+  subjects =
+    List.filled_by(100 * portion_size, number => if number % 3 == 0 { kinds.0 } else { kinds.1 })
+  campaign = campaign_of(subjects, subjects.size)
+  var simulation =
+    Simulation(campaign, Layout { ..small, portion_size }, Faults { slowdowns, crashes }, seed)
+  while simulation.next() is not none {}
+
+  portions = simulation.cluster.coordinator.last_portion
+  expect is_near_rate(simulation.mishaps.slowdowns, portions, slowdowns)
+  expect is_near_rate(simulation.mishaps.crashes, portions, crashes)
+}
