@@ -1,13 +1,13 @@
 // What a simulation has yet to do, in the order that it will happen.
 import ./cluster { MessageId }
-import ./protocol { Follower, PortionId, WorkerId }
+import ./protocol { Follower, WorkerId }
 
 pub type Event =
   | arrival(MessageId, is_last_copy: Bool)
   | worker_alarm(WorkerId)
   | coordinator_alarm
   | slowdown(WorkerId)
-  | crash(WorkerId, PortionId)
+  | crash(WorkerId)
   | opt_out(Follower)
 
 pub data Appointment { at: Moment, order: Size, event: Event }

@@ -4,12 +4,18 @@ import ./agenda { Agenda, Event }
 import ./campaign { Campaign, Person }
 import ./cluster { Cluster, Layout, MessageId, Node }
 import ./network { Faults, Network, roll, time_between }
-import ./protocol { Follower, Message, PortionId, WorkerId, send_time }
+import ./protocol { Follower, Message, WorkerId, send_time }
 
 const slow_send_time = 20 * send_time
 
 // The computer that a worker runs on.
-data Machine { alarm: Moment? = none, pace: Duration = send_time, free_at: Moment, up_at: Moment }
+data Machine {
+  alarm: Moment? = none,
+  pace: Duration = send_time,
+  crashes_by: Moment? = none,  // It crashes then, or sooner if its worker is about to report.
+  free_at: Moment,
+  up_at: Moment,
+}
 
 pub type Happening =
   | received(Message)
@@ -70,7 +76,7 @@ spec fn Simulation.awaits(self, at: Moment, event: Event) -> Bool {
       @campaign.person(follower)?.opts_out_at == at and not @cluster.world().has_opted_out(follower)
     :worker_alarm(worker) => @machines.get(worker)?.alarm == at
     :coordinator_alarm => @coordinator_alarm == at
-    :arrival(_, _) | :slowdown(_) | :crash(_, _) => false
+    :arrival(_, _) | :slowdown(_) | :crash(_) => false
   }
 }
 
@@ -180,13 +186,18 @@ fn Simulation.launch(edit self, sent: MessageId?) {
   if copy_time is some(later) { @agenda.add(@now + later, :arrival(id, is_last_copy: true)) }
 }
 
-fn Simulation.ring_worker(edit self, worker: WorkerId) {
-  if @machines[worker].alarm != @now { return }
+fn Simulation.ring_worker(edit self, worker: WorkerId) -> Happening? {
+  if @machines[worker].alarm != @now { return none }
+  if @machines[worker].crashes_by is not none and not @cluster.workers[worker].can_continue(@now) {
+    return @crash(worker)
+  }
+
   @machines[worker].alarm = none
   sent = @cluster.step_worker(worker, @now)
   if sent is not none { @machines[worker].free_at = @now + @machines[worker].pace }
   @launch(sent)
   @set_worker_alarm(worker)
+  none
 }
 
 fn Simulation.ring_coordinator(edit self) {
@@ -202,7 +213,8 @@ fn Simulation.plan_portion(edit self, worker: WorkerId, recipients: Size) {
   if roll(edit @rng, @faults.slowdowns) { @agenda.add(@now, :slowdown(worker)) }
   if roll(edit @rng, @faults.crashes) {
     at = @now + time_between(edit @rng, 0s, send_time * recipients)
-    @agenda.add(at, :crash(worker, @cluster.workers[worker].portion))
+    @machines[worker].crashes_by = at
+    @agenda.add(at, :crash(worker))
   }
 }
 
@@ -243,11 +255,7 @@ fn Simulation.arrive(edit self, id: MessageId) -> Happening {
   :received(message)
 }
 
-fn Simulation.crash(edit self, worker: WorkerId, portion: PortionId) -> Happening? {
-  if @cluster.workers[worker].portion != portion or not @cluster.workers[worker].is_sending() {
-    return none
-  }
-
+fn Simulation.crash(edit self, worker: WorkerId) -> Happening {
   up_at = @now + time_between(edit @rng, 1s, 30s)
   @machines[worker] = Machine { free_at: up_at, up_at }
   @cluster.crash(worker, back_at: up_at)
@@ -276,14 +284,14 @@ fn Simulation.handle(edit self, event: Event) -> Happening? {
       if is_last_copy { @cluster.discard(id) }
       return happening
     }
-    :worker_alarm(worker) => @ring_worker(worker)
+    :worker_alarm(worker) => return @ring_worker(worker)
     :coordinator_alarm => @ring_coordinator()
     :slowdown(worker) => {
       @machines[worker].pace = slow_send_time
       @mishaps.slowdowns += 1
       return :slowed(worker)
     }
-    :crash(worker, portion) => return @crash(worker, portion)
+    :crash(worker) => if @machines[worker].crashes_by == @now { return @crash(worker) }
     :opt_out(follower) => {
       @cluster.opt_out(follower)
       return :opted_out(follower)

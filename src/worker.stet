@@ -55,6 +55,11 @@ pub fn Worker.new(id: WorkerId, now: Moment) -> Worker { Worker { id, activity: 
 
 pub fn Worker.is_sending(self) -> Bool { @activity is :sending(_) }
 
+// It has errands left, and time for them. Once it doesn't, its next step ends the portion.
+pub fn Worker.can_continue(self, now: Moment) -> Bool {
+  @activity is :sending(deadline) and now < deadline and not @errands.is_empty()
+}
+
 pub spec fn Worker.is_dismissed(self) -> Bool { @activity is :dismissed }
 
 fn Worker.ticket(self, follower: Follower) -> Ticket {
@@ -86,7 +91,7 @@ pub fn Worker.step(edit self, now: Moment) -> Message? {
   }
 
   match @activity {
-    :sending(deadline) => if now < deadline and not @errands.is_empty() { return @run_errand(now) }
+    :sending(_) => if @can_continue(now) { return @run_errand(now) }
     :reporting(due) => if now < due { return none }
     :dismissed => return none
   }
