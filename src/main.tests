@@ -128,6 +128,15 @@ test "the totals of mishaps agree with the trace" with scenarios {
   })
 }
 
+test "fewer messages are lost than were sent, even if many are repeated" with scenarios {
+  with_tool(() => {
+    output = run_command("run bakery.json --loss 70 --duplicates 80").stdout
+    expect printed_total(output, "messages lost") is some(lost)
+      and printed_total(output, "messages sent") is some(sent)
+      and 0 < lost < sent
+  })
+}
+
 // What a campaign that starts at 23:00 says of one person, and how their outcome begins if they're
 // reached while the cap has room.
 table Role  | quiet: Str?   | opt_out: Int? | if_reached: Str {
