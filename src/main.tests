@@ -137,6 +137,31 @@ test "fewer messages are lost than were sent, even if many are repeated" with sc
   })
 }
 
+type Chance = Int where 0 <= it <= 50  // Above this, traces get very long.
+
+test "under any mix of faults, the totals count what the trace tells of" (
+  chances: [Chance; 6],
+  seed: u32,
+) with scenarios {
+  var command = "run bakery.json --trace --workers 2 --portion 3 --seed {seed}"
+  for number, fault in ["loss", "duplicates", "delays", "outages", "slowdowns", "crashes"] {
+    command.add(" --{fault} {chances[number]}")
+  }
+
+  with_tool(() => {
+    output = run_command(command).stdout
+    for (label, words) in [
+      ("worker slowdowns", " slows down"),
+      ("worker crashes", " crashes"),
+      ("messages sent", " -> "),
+      ("messages lost", " LOST "),
+    ] {
+      told = output.lines().count(line => line.starts_with("day ") and line.contains(words))
+      expect (label, printed_total(output, label)) == (label, told)
+    }
+  })
+}
+
 // What a campaign that starts at 23:00 says of one person, and how their outcome begins if they're
 // reached while the cap has room.
 table Role  | quiet: Str?   | opt_out: Int? | if_reached: Str {
