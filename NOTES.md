@@ -30,3 +30,4 @@
 - No fault's chance can be above 90%, so that a run can finish. With several near that, it's very slow.
 - There can be up to 100,000 workers, and as many inbox nodes.
 - The totals under the outcomes count events, so one follower may be in them several times.
+- A message that the network repeats counts twice in `messages sent`, as either copy can be lost.

@@ -73,7 +73,7 @@ pub fn summary(campaign: Campaign, simulation: Simulation) -> Text {
     row("uncertain sends checked", coordinator.tally.uncertain),
     row("worker slowdowns", simulation.mishaps.slowdowns),
     row("worker crashes", simulation.mishaps.crashes),
-    row("messages sent", simulation.cluster.messages_sent),
+    row("messages sent", simulation.cluster.messages_sent + simulation.mishaps.duplicates),
     row("messages lost", simulation.mishaps.lost),
   ])
 

@@ -32,7 +32,7 @@ test "the example's account lists every follower once" with scenarios {
     uncertain sends checked   0
     worker slowdowns          0
     worker crashes            0
-    messages sent            82
+    messages sent            84
     messages lost             2
 
     """

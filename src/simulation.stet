@@ -24,7 +24,7 @@ pub type Happening =
   | crashed(WorkerId)
   | opted_out(Follower)
 
-pub data Mishaps { lost: Size = 0, slowdowns: Size = 0, crashes: Size = 0 }
+pub data Mishaps { lost: Size = 0, duplicates: Size = 0, slowdowns: Size = 0, crashes: Size = 0 }
 
 pub type Simulation {
   pub readonly cluster: Cluster,
@@ -183,7 +183,10 @@ fn Simulation.launch(edit self, sent: MessageId?) {
   id = sent else return
   (time, copy_time) = @network.plan_trip()
   @agenda.add(@now + time, :arrival(id, is_last_copy: copy_time is none))
-  if copy_time is some(later) { @agenda.add(@now + later, :arrival(id, is_last_copy: true)) }
+  if copy_time is some(later) {
+    @agenda.add(@now + later, :arrival(id, is_last_copy: true))
+    @mishaps.duplicates += 1
+  }
 }
 
 fn Simulation.ring_worker(edit self, worker: WorkerId) -> Happening? {
