@@ -2,10 +2,20 @@
 
 ## Open questions about the spec
 - **Does a sleeping follower keep a place under the cap?** The spec doesn't say. Here they don't: the
-  share goes to somebody who is awake, so a tight cap can fill before they wake.
+  share moves down the lists, so a tight cap can fill before they wake.
+- **Should the coordinator skip sleepers itself?** Here only workers set them aside, as the spec says,
+  and each takes a share for that round trip. With a cap of 1 and a million sleepers listed first,
+  somebody who is awake all night is never reached.
 - **Does a campaign expire?** The spec gives no end. Here it waits for sleepers, for days if need be.
 - **When are two names the same person?** Here names are ids, compared byte for byte, so the composed
-  and decomposed spellings of a Hangul name are two people.
+  and decomposed spellings of a Hangul name are two people. If the lists have both, each gets the
+  announcement, and quiet hours or an opt-out cover only one. They could be merged or refused instead.
+- **Should the account show opt-outs that no send ran into?** Here only inboxes know of opt-outs, so
+  someone who opted out and was never reached is `over the cap`. In `sample 1000000`, that's about one
+  in twenty of those. The coordinator could ask the inboxes about them at the end.
+- **Should unanswered checks be repeated less and less often?** Here they go out every half second,
+  which frees shares soonest. But with `--loss 90` or `--outages 90` alone, a follower takes nearly
+  2,000 messages, and 100,000 followers take about a minute to simulate.
 
 ## Rules that must always hold
 1. I get the announcement at most once, however many lists I'm on.
@@ -20,14 +30,14 @@
   out their end. Hours that start and end at the same time are refused, as they could mean all or none.
 - When the cap is tight, shares go to waiting followers in the order that the lists first name them.
 - A share that isn't used, as for someone who has opted out, goes to somebody else.
-- Only inboxes know of opt-outs, so someone who opted out and was never reached is `over the cap`.
-  Someone who opts out after getting the announcement stays `delivered`.
+- Someone who opts out after getting the announcement stays `delivered`.
 - An opt-out stops an offer that arrives at the same moment. One that's set for more than about 18,000
   years on, where the clock ends, is recorded then.
 - A campaign is refused if it has an unknown or repeated field, an empty name or one with control
   characters, or quiet hours or an opt-out for someone who is on no list.
 - The coordinator and the inbox nodes can be cut off for a time, but never lose what they know.
-- No fault's chance can be above 90%, so that a run can finish. With several near that, it's very slow.
+- No fault's chance can be above 90%, so that a run can finish.
+- Workers only slow down or crash in a portion that they've taken, and crash before they report on it.
 - There can be up to 100,000 workers, and as many inbox nodes.
 - The totals under the outcomes count events, so one follower may be in them several times.
 - A message that the network repeats counts twice in `messages sent`, as either copy can be lost.
