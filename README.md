@@ -11,8 +11,8 @@ and ends by accounting for every follower.
 
 The first run prints each follower's outcome, and then totals. The second tells of every message. The
 third takes about two seconds and 300 MB. `run --help` lists the options for nodes and faults, and
-the same seed always gives the same run. The exit code is 1 for an invalid campaign, and 2 for a bad
-option or a file that can't be read.
+the same seed always gives the same run. The exit code is 1 for an invalid campaign, 2 for a bad
+option or a file that can't be read, and 3 if the output can't be written.
 
 ## A campaign
 
@@ -54,10 +54,10 @@ the argument.
   recorded an opt-out. Otherwise it accepts any ticket that's newer than those it has canceled.
 - The mailboxes never hold more announcements than the cap.
 - A send that has arrived, or still could, holds its share or is counted as delivered.
-- The coordinator forgets nobody. Each waiting follower is ready or set aside. Each held ticket is in a
-  lease that has an expiry, or has a reminder to check it.
-- If the cap has room and somebody is ready or due to wake, a worker that asks is granted a portion,
-  unless it's handing back leftovers.
+- The coordinator forgets nobody. Each waiting follower is in line for a portion, or set aside until a
+  given time. Each ticket that's out has a time limit, or a reminder to check it.
+- If the cap has room, and somebody is in line or their time has come, the coordinator answers a request
+  for work with a portion, unless the worker is handing back leftovers.
 - No worker stops before the campaign has finished, and after that no outcome changes.
 
 **A run.** These hold for any campaign, options and seed. They begin at the decoded JSON
@@ -70,13 +70,14 @@ the argument.
 - If a run ends, its campaign has finished, so there's an account to give.
 - A line says `delivered`, with the time, just when that follower's mailbox has it. It says `opted out`
   only if the opt-out came by the campaign's end, and `over the cap` only if the mailboxes hold exactly
-  as many as the cap.
+  as many as the cap. Someone who is `over the cap` may also have opted out.
 - The count behind the `delivered` total is the number of mailboxes that have it.
 
 ## What's only tested
 
-- That a run does end, and how soon. So it's only tested that sleepers are really tried again when they
-  wake, that leftovers move on, and that checks are repeated until they're answered.
+- That a run does end, and how soon. So it's only tested that a worker gets its portion and works
+  through it, that sleepers are set aside just until they wake, that leftovers move on, and that checks
+  are repeated until they're answered.
 - Decoding the JSON and its times of day, and passing on the command's options. Names, times and the
   ranges of numbers are checked at run time, as they're read.
 - That shares go out in the order of the lists, and that workers set sleepers aside.
