@@ -53,7 +53,7 @@ pub spec fn Worker.follows(self, before: Worker) -> Bool {
 
 pub fn Worker.new(id: WorkerId, now: Moment) -> Worker { Worker { id, activity: :reporting(now) } }
 
-pub fn Worker.is_sending(self) -> Bool { @activity is :sending(_) }
+fn Worker.is_sending(self) -> Bool { @activity is :sending(_) }
 
 // It has errands left, and time for them. Once it doesn't, its next step ends the portion.
 pub fn Worker.can_continue(self, now: Moment) -> Bool {
