@@ -1,21 +1,12 @@
 # Notes
 
 ## Open questions about the spec
-- **Does a sleeping follower keep a place under the cap?** The spec doesn't say. Here they don't: the
-  share moves down the lists, so a tight cap can fill before they wake.
-- **Should the coordinator skip sleepers itself?** Here only workers set them aside, as the spec says,
-  and each takes a share for that round trip. With a cap of 1 and a million sleepers listed first,
-  somebody who is awake all night is never reached.
-- **Does a campaign expire?** The spec gives no end. Here it waits for sleepers, for days if need be.
 - **When are two names the same person?** Here names are ids, compared byte for byte, so the composed
   and decomposed spellings of a Hangul name are two people. If the lists have both, each gets the
   announcement, and quiet hours or an opt-out cover only one. They could be merged or refused instead.
 - **Should the account show opt-outs that no send ran into?** Here only inboxes know of opt-outs, so
   someone who opted out and was never reached is `over the cap`. In `sample 1000000`, that's about one
   in twenty of those. The coordinator could ask the inboxes about them at the end.
-- **Should unanswered checks be repeated less and less often?** Here they go out every half second,
-  which frees shares soonest. But with `--loss 90` or `--outages 90` alone, a follower takes nearly
-  2,000 messages, and 100,000 followers take about a minute to simulate.
 
 ## Rules that must always hold
 1. I get the announcement at most once, however many lists I'm on.
@@ -30,6 +21,10 @@
   out their end. Hours that start and end at the same time are refused, as they could mean all or none.
 - When the cap is tight, shares go to waiting followers in the order that the lists first name them.
 - A share that isn't used, as for someone who has opted out, goes to somebody else.
+- A sleeper keeps no place under the cap, so a tight cap can fill before they wake.
+- Only workers set sleepers aside, so each sleeper takes a share for that round trip.
+- A campaign doesn't expire. While its cap has room, it waits for its sleepers, for days if need be.
+- A check is repeated every half second until it's answered.
 - Someone who opts out after getting the announcement stays `delivered`.
 - An opt-out stops an offer that arrives at the same moment. One that's set for more than about 18,000
   years on, where the clock ends, is recorded then.

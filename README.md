@@ -41,6 +41,14 @@ records their opt-out, so 0 is before anything is sent. Each follower ends up as
 
 src/cluster.stet joins the nodes, and src/simulation.stet drives them.
 
+## Limits
+
+- **A very small cap behind very many sleepers moves slowly.** Each sleeper takes a share to a worker
+  and back. With a cap of 1 and 100,000 sleepers listed first, the next follower waits nearly nine
+  simulated hours. Behind a million, the sleepers wake first, and one of them gets it.
+- **So does a run with `--loss` or `--outages` near 90.** Checks repeat every half second, so a
+  follower takes nearly 2,000 messages, and 100,000 followers take about a minute to simulate.
+
 ## What's proved
 
 The proofs assume that the coordinator and the inboxes keep their state. They're about calls that
