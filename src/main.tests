@@ -218,3 +218,107 @@ test "the printed account agrees with a plain model" (roles: Roles, cap: SmallCa
     }
   })
 }
+
+// Names in two spellings that look the same, written as escapes so that no editor can merge them.
+const minjun = "\u{bbfc}\u{c900}"
+const minjun_decomposed = "\u{1106}\u{1175}\u{11ab}\u{110c}\u{116e}\u{11ab}"
+
+test "an opt-out covers a person however each list spells them" with scenarios {
+  campaign = """
+    \{
+      "starts_at": "12:00", "cap": 5,
+      "lists": \{"a": ["{minjun}"], "b": ["{minjun_decomposed}"]},
+      "opt_outs": \{"{minjun}": 0}
+    }
+    """
+  expected = """
+    {minjun}\topted out
+
+    day 1 12:00:00.000 to day 1 12:00:00.097
+    list entries              2
+    cap                       5
+    followers                 1
+      delivered               0
+      opted out               1
+      over the cap            0
+
+    portions granted          1
+    sleepers set aside        0
+    leftovers handed off      0
+    uncertain sends checked   0
+    worker slowdowns          0
+    worker crashes            0
+    messages sent            34
+    messages lost             0
+
+    """
+  with_tool(() => {
+    expect run_command("run - --followers", input: campaign) == CommandResult { stdout: expected }
+  })
+}
+
+test "a person keeps their first spelling, and case or width makes another person" with scenarios {
+  seoyeon = "\u{c11c}\u{c5f0}"
+  seoyeon_decomposed = "\u{1109}\u{1165}\u{110b}\u{1167}\u{11ab}"
+  jiwoo = "\u{c9c0}\u{c6b0}"
+  jiwoo_decomposed = "\u{110c}\u{1175}\u{110b}\u{116e}"
+  campaign = """
+    \{
+      "starts_at": "22:00", "cap": 5,
+      "lists": \{
+        "a": ["{seoyeon_decomposed}", "Zo\u{e9}", "{jiwoo}"],
+        "b": ["{seoyeon}", "Zoe\u{301}", "zo\u{e9}", "\u{ff3a}o\u{e9}"]
+      },
+      "quiet_hours": \{"{seoyeon}": "21:00-07:00"},
+      "opt_outs": \{"{jiwoo_decomposed}": 0}
+    }
+    """
+  expected = """
+    {seoyeon_decomposed}\tdelivered\tday 2 07:00:00.069
+    Zo\u{e9}\tdelivered\tday 1 22:00:00.068
+    {jiwoo}\topted out
+    zo\u{e9}\tdelivered\tday 1 22:00:00.072
+    \u{ff3a}o\u{e9}\tdelivered\tday 1 22:00:00.091
+
+    day 1 22:00:00.000 to day 2 07:00:00.114
+    list entries              7
+    cap                       5
+    followers                 5
+      delivered               4
+      opted out               1
+      over the cap            0
+
+    portions granted          2
+    sleepers set aside        1
+    leftovers handed off      0
+    uncertain sends checked   0
+    worker slowdowns          0
+    worker crashes            0
+    messages sent            79
+    messages lost             1
+
+    """
+  with_tool(() => {
+    expect run_command("run - --followers", input: campaign) == CommandResult { stdout: expected }
+  })
+}
+
+test "a field that names one person in two spellings is refused" with scenarios {
+  (field, first, second) = each(
+    ("opt_outs", "0", "60"),
+    ("opt_outs", "0", "0"),
+    ("quiet_hours", `"21:00-07:00"`, `"21:00-07:00"`),
+  )
+  campaign = """
+    \{
+      "starts_at": "12:00", "cap": 5,
+      "lists": \{"a": ["{minjun}", "{minjun_decomposed}"]},
+      "{field}": \{"{minjun}": {first}, "{minjun_decomposed}": {second}}
+    }
+    """
+  message = "{field} names \"{minjun}\" twice, in different Unicode spellings"
+  with_tool(() => {
+    expect run_command("run -", input: campaign)
+      == CommandResult { exit_code: 1, stderr: "broadcast: invalid campaign: {message}\n" }
+  })
+}
