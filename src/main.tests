@@ -1,5 +1,8 @@
 // These tests run the real main on a simulated machine.
 import server/scenarios { CommandResult, run_command }
+import ./campaign { Form, Name }
+import ./clock { TimeOfDay }
+import ./helpers { hours }
 
 const bakery: [u8] = embed "../examples/bakery.json"
 
@@ -320,5 +323,91 @@ test "a field that names one person in two spellings is refused" with scenarios 
   with_tool(() => {
     expect run_command("run -", input: campaign)
       == CommandResult { exit_code: 1, stderr: "broadcast: invalid campaign: {message}\n" }
+  })
+}
+
+// Each row is one person, with canonically equivalent spellings. The last four only resemble Zoé.
+const spellings: List<List<Name>> = [
+  [minjun, minjun_decomposed, "\u{bbf8}\u{11ab}\u{c900}"],  // The third is partly composed.
+  ["\u{91d1}", "\u{f90a}"],  // Korean character sets have this hanja twice.
+  ["Vi\u{1ec7}t", "Vie\u{323}\u{302}t", "Vie\u{302}\u{323}t"],  // The marks come in either order.
+  ["Zo\u{e9}", "Zoe\u{301}"],
+  ["zo\u{e9}", "zoe\u{301}"],
+  ["\u{ff3a}o\u{e9}", "\u{ff3a}oe\u{301}"],
+  ["Zo\u{e9} ", "Zoe\u{301} "],
+  ["Zoe"],
+]
+
+data Mention { number: u8, way: u8 }
+
+fn Mention.person(self) -> Int { @number % spellings.size }
+fn Mention.name(self) -> Name { spellings[@person()][@way % spellings[@person()].size] }
+
+// The lists' own names are equivalent too, but they aren't people, so they stay two lists.
+fn campaign_naming(lists: [List<Name>; 2], sleepers: [Name], leavers: [Name], cap: Size) -> Text {
+  json.encode(Form {
+    starts_at: TimeOfDay { minute: 22 * 60 },
+    cap,
+    lists: Map.of_pairs([("caf\u{e9}", lists[0]), ("cafe\u{301}", lists[1])]),
+    quiet_hours: Map.of(sleepers, name => (Text(name), hours("21:00-07:00"))),
+    opt_outs: Map.of(leavers, name => (Text(name), 0)),
+  })
+}
+
+fn as_written(mentions: [Mention]) -> List<Name> { mentions.map(mention => mention.name()) }
+
+fn as_first_listed(mentions: [Mention], first_names: Map<Int, Name>) -> List<Name> {
+  mentions.map(mention => first_names[mention.person()])
+}
+
+type Mentions = List<Mention> where it.size <= 8
+type FewMentions = List<Mention> where it.size <= 3
+
+test "mixed spellings give the run that each person's first spelling would" (
+  lists: [Mentions; 2],
+  sleepers: FewMentions,
+  leavers: FewMentions,
+  way: u8,
+  cap: SmallCap,
+  seed: u32,
+) with scenarios {
+  // Everyone who has a setting is listed, though perhaps in another spelling.
+  front = lists[0]
+  back = lists[1] + (sleepers + leavers).map(mention => Mention { ..mention, way })
+  var first_names = Map<Int, Name>()
+  for mention in front + back {
+    _ = first_names.get_or_insert(mention.person(), mention.name())
+  }
+
+  mixed = campaign_naming(
+    [as_written(front), as_written(back)],
+    as_written(sleepers),
+    as_written(leavers),
+    cap,
+  )
+  uniform = campaign_naming(
+    [as_first_listed(front, first_names), as_first_listed(back, first_names)],
+    as_first_listed(sleepers, first_names),
+    as_first_listed(leavers, first_names),
+    cap,
+  )
+  command = "run - --followers --trace --workers 2 --portion 3 --crashes 20 --seed {seed}"
+  with_tool(() => {
+    outcome = run_command(command, input: mixed)
+    for (field, mentions) in [("quiet_hours", sleepers), ("opt_outs", leavers)] {
+      for number, later in mentions {
+        earlier = mentions[..number].first_where(each => each.person() == later.person())
+        if earlier is some(first) and first.name() != later.name() {
+          expect outcome.exit_code == 1 and outcome.stdout == ""
+          expect outcome.stderr.contains("{field} names \"{first_names[later.person()]}\" twice")
+          return
+        }
+      }
+    }
+
+    expect outcome == CommandResult { stdout: run_command(command, input: uniform).stdout }
+    names = outcome.stdout.lines().filter(line => line.has('\t')).map(line => line.cut('\t').0)
+    expect names.join("|") == first_names.values().join("|")
+    expect printed_total(outcome.stdout, "list entries") == front.size + back.size
   })
 }
