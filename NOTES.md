@@ -1,9 +1,6 @@
 # Notes
 
 ## Open questions about the spec
-- **When are two names the same person?** Here names are ids, compared byte for byte, so the composed
-  and decomposed spellings of a Hangul name are two people. If the lists have both, each gets the
-  announcement, and quiet hours or an opt-out cover only one. They could be merged or refused instead.
 - **Should the account show opt-outs that no send ran into?** Here only inboxes know of opt-outs, so
   someone who opted out and was never reached is `over the cap`. In `sample 1000000`, that's about one
   in twenty of those. The coordinator could ask the inboxes about them at the end.
@@ -15,8 +12,13 @@
 4. We never deliver more than our cap. A send that may have arrived, or still could, holds its share.
 5. The final account has every follower once, and says truly who got it and who had opted out.
 6. Nobody who would accept it is left out while the cap has room.
+7. However my name is composed on each list, I'm one follower: I get it at most once, and my quiet
+   hours and my opt-out cover me.
+8. A campaign with mixed spellings gives exactly the output that it would with each person's first
+   spelling throughout, unless it's refused for naming someone twice in one field.
 
 ## Other rules
+- The lists' own names are compared byte for byte. `list entries` counts every entry.
 - All times are the platform's local time. Quiet hours come every day, include their start and leave
   out their end. Hours that start and end at the same time are refused, as they could mean all or none.
 - When the cap is tight, shares go to waiting followers in the order that the lists first name them.
@@ -30,6 +32,8 @@
   years on, where the clock ends, is recorded then.
 - A campaign is refused if it has an unknown or repeated field, an empty name or one with control
   characters, or quiet hours or an opt-out for someone who is on no list.
+- It's also refused if `quiet_hours` names one person in two spellings, or `opt_outs` does, even if the
+  values agree. The message names the field, and the person as the lists first spell them.
 - The coordinator and the inbox nodes can be cut off for a time, but never lose what they know.
 - No fault's chance can be above 90%, so that a run can finish.
 - Workers only slow down or crash in a portion that they've taken, and crash before they report on it.

@@ -28,6 +28,10 @@ The last two fields are optional. `opt_outs` says how many seconds after the sta
 records their opt-out, so 0 is before anything is sent. Each follower ends up as `delivered`,
 `opted out` or `over the cap`.
 
+Names that are canonically equivalent in Unicode (equal in NFC), such as composed and decomposed Hangul,
+are one person. Any other difference, such as case, spacing or full-width letters, makes two people. The
+lists' first mention gives a person their place in line, and their spelling in the account and the trace.
+
 ## How it works
 
 - The **coordinator** (src/coordinator.stet) lends each worker a portion of the audience, with one
@@ -71,9 +75,11 @@ the argument.
 **A run.** These hold for any campaign, options and seed. They begin at the decoded JSON
 (src/campaign.stet), and end at the text of each follower's line (src/account.stet).
 
-- The audience has everyone who is on a list, once, and nobody else. A decoded campaign is refused
-  just when it has quiet hours or an opt-out for someone who is on no list.
-- The nodes have the campaign's own cap, and each person's own quiet hours.
+- The audience has everyone who is on a list, once, however their name is composed, and nobody else.
+  A decoded campaign is refused just when its quiet hours or its opt-outs name someone who is on no
+  list, or name one person twice.
+- Each person has the quiet hours and the opt-out that were written for any spelling of their name, and
+  no others. The nodes have those quiet hours, and the campaign's own cap.
 - By the simulation's clock, nobody gets it in those hours, or from their opt-out's time on.
 - If a run ends, its campaign has finished, so there's an account to give.
 - A line says `delivered`, with the time, just when that follower's mailbox has it. It says `opted out`
@@ -88,6 +94,7 @@ the argument.
   are repeated until they're answered.
 - Decoding the JSON and its times of day, and passing on the command's options. Names, times and the
   ranges of numbers are checked at run time, as they're read.
+- That each person is printed in their first spelling, and that mixed spellings change no output.
 - That shares go out in the order of the lists, and that workers set sleepers aside.
 - The simulated faults.
 - Printing each line once, the writing of times, the table of totals, and the trace.

@@ -12,7 +12,7 @@ pub fn follower_line(campaign: Campaign, simulation: Simulation, follower: Follo
   proved require simulation.has_finished(campaign), follower < campaign.audience.size
 
   // The line is true to the follower's mailbox, and gives a true reason if that's empty.
-  spec name = campaign.audience.key_at(follower)
+  spec name = campaign.name(follower)
   spec world = simulation.cluster.world()
   claim if world.mailbox(follower)?.delivery is some(received) {
     result == "{name}\tdelivered\t{stamp(received.at)}"
@@ -25,7 +25,7 @@ pub fn follower_line(campaign: Campaign, simulation: Simulation, follower: Follo
 
   proof the_final_account_is_true(simulation.cluster, follower)
   outcome = simulation.cluster.coordinator.ledger.outcome(follower)
-  line = "{campaign.audience.key_at(follower)}\t{outcome.label}"
+  line = "{campaign.name(follower)}\t{outcome.label}"
   delivery = simulation.cluster.delivery(follower) else return line
   "{line}\t{stamp(delivery.at)}"
 }

@@ -1,5 +1,6 @@
 // Reads a campaign, and merges its overlapping lists into one audience.
 import json { Json }
+import unicode
 import ./clock { QuietHours, TimeOfDay }
 import ./protocol { Follower }
 
@@ -22,12 +23,19 @@ pub Form is Json
 
 pub data Person { quiet: QuietHours? = none, opts_out_at: Moment? = none }
 
+// A person's key is their name in NFC, which all canonically equivalent spellings share.
 pub data Campaign {
   starts_at: Moment,
   cap: Size,
-  audience: Map<Text, Person>,  // A person's position here is their number as a `Follower`.
-  listings: Size,               // The lists' total length.
+  audience: Map<Text, Person>,  // By key. A person's position here is their number as a `Follower`.
+  spellings: Map<Text, Text> = Map(),  // How the lists first spell a key, only where that differs.
+  listings: Size,  // The lists' total length.
 }
+
+fn Campaign.spelling(self, key: Str) -> Str { @spellings.get(key) else key }
+
+// Returns the name as the lists first spell it.
+pub fn Campaign.name(self, follower: Follower) -> Str { @spelling(@audience.key_at(follower)) }
 
 pub spec fn Campaign.person(self, follower: Follower) -> Person? {
   @audience.entry_list().get(follower)?.value
@@ -43,59 +51,88 @@ pub spec fn Campaign.starts_before_opt_outs(self) -> Bool {
   }
 }
 
-pub data NotListed { field: Text, name: Text }
+pub type BadSetting = not_listed(field: Text, name: Text) | named_twice(field: Text, name: Text)
 
-pub NotListed is Shown {
-  fn text(self) -> Text { "{@field} names {json.quote(@name)}, who isn't on any list" }
+pub BadSetting is Shown {
+  fn text(self) -> Text {
+    match self {
+      :not_listed(field, name) => "{field} names {json.quote(name)}, who isn't on any list"
+      :named_twice(field, name) => {
+        "{field} names {json.quote(name)} twice, in different Unicode spellings"
+      }
+    }
+  }
 }
 
-fn merge(lists: Map<Text, List<Name>>) -> Map<Text, Person> {
+// Returns a campaign's `audience` and `spellings`.
+fn merge(lists: Map<Text, List<Name>>) -> (Map<Text, Person>, Map<Text, Text>) {
   // The audience has everyone who is on a list, and nobody else.
   claim every _, list in lists {
-    every name in list { result.has(name) }
+    every name in list { result.0.has(unicode.nfc(name)) }
   }
 
-  claim every name, _ in result {
+  claim every key, _ in result.0 {
     any _, list in lists {
-      any listed in list { listed == name }
+      any listed in list { unicode.nfc(listed) == key }
     }
   }
 
-  claim every _, person in result { person == Person {} }
+  claim every _, person in result.0 { person == Person {} }
+  claim every key, name in result.1 { unicode.nfc(name) == key }
 
-  var audience = Map<Text, Person>()
+  var audience = Map<Text, Person>(), spellings = Map<Text, Text>()
   for _, list in lists {
-    for name in list { audience[name] = Person {} }
+    for name in list {
+      key = unicode.nfc(name)
+      if key != name and not audience.has(key) { spellings[key] = name }
+      audience[key] = Person {}
+    }
   }
 
-  audience
+  (audience, spellings)
 }
 
-pub spec fn Form.has_listed(self, name: Str) -> Bool {
+spec fn Form.has_listed(self, key: Str) -> Bool {
   any _, list in @lists {
-    any listed in list { listed == name }
+    any listed in list { unicode.nfc(listed) == key }
   }
 }
 
-pub spec fn Form.opt_out_time(self, name: Str) -> Moment? {
-  @starts_at.on_first_day() + 1s * (try @opt_outs.get(name))
+// Each name is of someone on a list, and no two are of the same person.
+spec fn Form.can_apply<T>(self, settings: Map<Text, T>) -> Bool {
+  every name, _ in settings {
+    @has_listed(unicode.nfc(name))
+      and every other, _ in settings { other == name or unicode.nfc(other) != unicode.nfc(name) }
+  }
 }
 
 pub fn Campaign.of(form: Form) -> Campaign {
-  // It's refused just when it has a setting for someone who is on no list.
-  claim succeeds
-    == (every name, _ in form.quiet_hours { form.has_listed(name) }
-      and every name, _ in form.opt_outs { form.has_listed(name) })
+  // It's refused just when a field names someone who is on no list, or names one person twice.
+  claim succeeds == (form.can_apply(form.quiet_hours) and form.can_apply(form.opt_outs))
 
-  // The audience has everyone who is on a list, and nobody else.
+  // The audience has everyone who is on a list, once, and nobody else.
   claim if succeeds {
-    every name: Text { result.audience.has(name) == form.has_listed(name) }
+    every key: Text { result.audience.has(key) == form.has_listed(key) }
   }
 
-  // Each has the quiet hours and the opt-out that were written for them, and no others.
   claim if succeeds {
-    every name, person in result.audience {
-      person.quiet == form.quiet_hours.get(name) and person.opts_out_at == form.opt_out_time(name)
+    every key, name in result.spellings { unicode.nfc(name) == key }
+  }
+
+  // Each has the quiet hours and the opt-out that were written for them, in any spelling.
+  claim if succeeds {
+    every name, hours in form.quiet_hours { result.audience.get(unicode.nfc(name))?.quiet == hours }
+      and every name, seconds in form.opt_outs {
+        result.audience.get(unicode.nfc(name))?.opts_out_at == result.starts_at + 1s * seconds
+      }
+  }
+
+  // Nobody has any others.
+  claim if succeeds {
+    every key, person in result.audience {
+      (person.quiet is none or any name, _ in form.quiet_hours { unicode.nfc(name) == key })
+        and (person.opts_out_at is none
+          or any name, _ in form.opt_outs { unicode.nfc(name) == key })
     }
   }
 
@@ -106,35 +143,60 @@ pub fn Campaign.of(form: Form) -> Campaign {
   }
 
   starts_at = form.starts_at.on_first_day()
-  var audience = merge(form.lists), listings = 0
-  for _, list in form.lists { listings += list.size }
+  (audience, spellings) = merge(form.lists)
+  var campaign = Campaign { starts_at, cap: form.cap, audience, spellings, listings: 0 }
+  for _, list in form.lists { campaign.listings += list.size }
 
   // Skipping an unknown name could hide a typo, and then disturb the person that it meant.
   for name, hours in form.quiet_hours {
-    invariant every listed: Text {
-      if audience.get(listed) is some(each) {
-        each.opts_out_at is none
-          and each.quiet == if _rest.has(listed) { none } else { form.quiet_hours.get(listed) }
-      }
+    invariant every done, written in form.quiet_hours {
+      _rest.has(done)
+        or (campaign.audience.get(unicode.nfc(done))?.quiet == written
+          and every other, _ in form.quiet_hours {
+            _rest.has(other) or other == done or unicode.nfc(other) != unicode.nfc(done)
+          })
     }
 
-    edit person = audience.get(name) else fail NotListed { field: "quiet_hours", name }
+    invariant every listed, each in campaign.audience {
+      each.opts_out_at is none
+        and (each.quiet is none or any done, _ in form.quiet_hours {
+          not _rest.has(done) and unicode.nfc(done) == listed
+        })
+    }
+
+    key = unicode.nfc(name)
+    edit person = campaign.audience.get(key) else fail BadSetting.not_listed("quiet_hours", name)
+    if person.quiet is not none {
+      fail BadSetting.named_twice("quiet_hours", campaign.spelling(key))
+    }
+
     person.quiet = hours
   }
 
   for name, seconds in form.opt_outs {
-    invariant every listed: Text {
-      if audience.get(listed) is some(each) {
-        each.quiet == form.quiet_hours.get(listed)
-          and each.opts_out_at == if _rest.has(listed) { none } else { form.opt_out_time(listed) }
-      }
+    invariant every done, written in form.opt_outs {
+      _rest.has(done)
+        or (campaign.audience.get(unicode.nfc(done))?.opts_out_at == starts_at + 1s * written
+          and every other, _ in form.opt_outs {
+            _rest.has(other) or other == done or unicode.nfc(other) != unicode.nfc(done)
+          })
     }
 
-    edit person = audience.get(name) else fail NotListed { field: "opt_outs", name }
+    invariant every listed, each in campaign.audience {
+      each.opts_out_at is none
+        or any done, _ in form.opt_outs { not _rest.has(done) and unicode.nfc(done) == listed }
+    }
+
+    key = unicode.nfc(name)
+    edit person = campaign.audience.get(key) else fail BadSetting.not_listed("opt_outs", name)
+    if person.opts_out_at is not none {
+      fail BadSetting.named_twice("opt_outs", campaign.spelling(key))
+    }
+
     person.opts_out_at = starts_at + Duration.from_seconds(seconds)
   }
 
-  Campaign { starts_at, cap: form.cap, audience, listings }
+  campaign
 }
 
 pub fn Campaign.read(source: [u8]) -> Campaign {

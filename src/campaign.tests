@@ -19,8 +19,8 @@ test "quiet hours and opt-outs go to the people that they name" {
 }
 
 test "a setting for someone who isn't listed is refused" {
-  expect read_with(`"lists": {"all": ["a"]}, "opt_outs": {"A": 0}`) fails NotListed { .. }
-  expect read_with(`"lists": {}, "quiet_hours": {"a": "21:00-08:00"}`) fails NotListed { .. }
+  expect read_with(`"lists": {"all": ["a"]}, "opt_outs": {"A": 0}`) fails :not_listed(_, _)
+  expect read_with(`"lists": {}, "quiet_hours": {"a": "21:00-08:00"}`) fails :not_listed(_, _)
 }
 
 test "a misspelled, repeated or malformed field is refused" {

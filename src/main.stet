@@ -4,7 +4,7 @@ import io
 import json
 import system
 import ./account
-import ./campaign { Campaign, NotListed }
+import ./campaign { BadSetting, Campaign }
 import ./cluster { Layout }
 import ./coordinator { PortionSize }
 import ./network { Faults, Percent }
@@ -99,7 +99,7 @@ fn run(file: cli.FileOrDash, options: RunOptions) -> u8 {
   campaign = Campaign.read(source) catch e {
     return match e {
       json.Error(problem) => report_error(1, "invalid campaign: {problem.public_message()}")
-      NotListed(problem) => report_error(1, "invalid campaign: {problem}")
+      BadSetting(problem) => report_error(1, "invalid campaign: {problem}")
     }
   }
 

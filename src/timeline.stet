@@ -21,7 +21,7 @@ table verdict_text(verdict: Verdict) -> Str {
 }
 
 fn ticket_text(campaign: Campaign, ticket: Ticket) -> Text {
-  "{campaign.audience.key_at(ticket.follower)} (portion {ticket.portion})"
+  "{campaign.name(ticket.follower)} (portion {ticket.portion})"
 }
 
 fn report_text(report: Report) -> Text {
@@ -60,7 +60,7 @@ pub fn line(campaign: Campaign, simulation: Simulation, happening: Happening) ->
     :lost(message) => "LOST {message_text(campaign, simulation, message)}"
     :slowed(worker) => "worker {worker} slows down"
     :crashed(worker) => "worker {worker} crashes"
-    :opted_out(follower) => "{campaign.audience.key_at(follower)} opts out"
+    :opted_out(follower) => "{campaign.name(follower)} opts out"
   }
 
   "{stamp(simulation.now)}  {what}"
