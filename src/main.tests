@@ -411,3 +411,67 @@ test "mixed spellings give the run that each person's first spelling would" (
     expect printed_total(outcome.stdout, "list entries") == front.size + back.size
   })
 }
+
+// The followers' lines, the campaign's span, and the numbers of the totals in their printed order.
+data Printed { lines: List<Text>, span: Text, totals: List<Int> }
+
+fn account_of(campaign: Str, options: Str = "") -> Printed {
+  outcome = run_command("run - --followers{options}", input: campaign)
+  expect outcome.exit_code == 0
+  (lines, summary) = outcome.stdout.cut_text("\n\n")
+  rows = (summary else panic("a summary follows the lines")).lines()
+  Printed {
+    lines: lines.lines().map(line => Text(line)),
+    span: rows[0],
+    totals: rows[1..].filter_map(row => row.words().last()?.to_int()),
+  }
+}
+
+test "someone who opted out is shown so, even if no send reached them" with scenarios {
+  campaign = `{"starts_at": "12:00", "cap": 1, "lists": {"a": ["a", "b"]}, "opt_outs": {"b": 0}}`
+  expected = Printed {
+    lines: ["a\tdelivered\tday 1 12:00:00.068", "b\topted out"],
+    span: "day 1 12:00:00.000 to day 1 12:00:00.097",
+    totals: [2, 1, 2, 1, 1, 0, 1, 0, 0, 0, 0, 0, 34, 0],
+  }
+
+  with_tool(() => { expect account_of(campaign) == expected })
+}
+
+test "an opt-out at the very moment of the campaign's end counts" with scenarios {
+  campaign = """
+    \{
+      "starts_at": "12:00", "cap": 0, "lists": \{"a": ["a", "b", "c"]},
+      "opt_outs": \{"a": 0, "b": 1}
+    }
+    """
+  expected = Printed {
+    lines: ["a\topted out", "b\tover the cap", "c\tover the cap"],
+    span: "day 1 12:00:00.000 to day 1 12:00:00.000",
+    totals: [3, 0, 3, 0, 1, 2, 0, 0, 0, 0, 0, 0, 16, 0],
+  }
+
+  with_tool(() => { expect account_of(campaign) == expected })
+}
+
+test "an opt-out after a delivery, or after the campaign's end, doesn't count" with scenarios {
+  campaign = """
+    \{
+      "starts_at": "22:00", "cap": 2, "lists": \{"a": ["a", "b", "c", "d"]},
+      "quiet_hours": \{"b": "21:00-07:00", "c": "21:00-09:00", "d": "21:00-09:00"},
+      "opt_outs": \{"a": 60, "c": 3600, "d": 36000}
+    }
+    """
+  expected = Printed {
+    lines: [
+      "a\tdelivered\tday 1 22:00:00.068",
+      "b\tdelivered\tday 2 07:00:00.034",
+      "c\topted out",
+      "d\tover the cap",
+    ],
+    span: "day 1 22:00:00.000 to day 2 07:00:00.063",
+    totals: [4, 2, 4, 2, 1, 1, 4, 3, 0, 0, 0, 0, 75, 0],
+  }
+
+  with_tool(() => { expect account_of(campaign) == expected })
+}
