@@ -7,20 +7,29 @@ import ./ledger { Outcome }
 import ./protocol { Follower }
 import ./simulation { Simulation }
 
+spec fn opted_out_by_end(simulation: Simulation, follower: Follower) -> Bool {
+  simulation.finished_at is some(end) and simulation.campaign.opts_out_by(follower, end)
+}
+
+// This goes by the mailbox and the campaign, and not by what the coordinator was told.
+spec fn true_outcome(simulation: Simulation, follower: Follower) -> Outcome {
+  if simulation.cluster.world().has_received(follower) { return :delivered }
+  if opted_out_by_end(simulation, follower) { :opted_out } else { :over_cap }
+}
+
 // Returns the name, the outcome and any time of delivery, separated by tabs.
 pub fn follower_line(campaign: Campaign, simulation: Simulation, follower: Follower) -> Text {
   proved require simulation.has_finished(campaign), follower < campaign.audience.size
 
-  // The line is true to the follower's mailbox, and gives a true reason if that's empty.
+  // The line is true to the follower's mailbox, and gives the true reason if that's empty.
   spec name = campaign.name(follower)
   spec world = simulation.cluster.world()
   claim if world.mailbox(follower)?.delivery is some(received) {
     result == "{name}\tdelivered\t{stamp(received.at)}"
+  } else if opted_out_by_end(simulation, follower) {
+    result == "{name}\topted out"
   } else {
-    (result == "{name}\topted out"
-        and simulation.finished_at is some(end)
-        and campaign.opts_out_by(follower, end))
-      or (result == "{name}\tover the cap" and deliveries(world) == campaign.cap)
+    result == "{name}\tover the cap" and deliveries(world) == campaign.cap
   }
 
   proof the_final_account_is_true(simulation.cluster, follower)
@@ -34,6 +43,8 @@ fn total(simulation: Simulation, outcome: Outcome) -> Size {
   proved require simulation.finished_at is not none
 
   claim if outcome == :delivered { result == deliveries(simulation.cluster.world()) }
+  claim result == range_list(0, simulation.campaign.audience.size)
+    .count(each => true_outcome(simulation, Follower(each)) == outcome)
 
   proof ledger_brackets_deliveries(simulation.cluster)
   ledger = simulation.cluster.coordinator.ledger

@@ -1,8 +1,8 @@
 // These tests run the real main on a simulated machine.
 import server/scenarios { CommandResult, run_command }
 import ./campaign { Form, Name }
-import ./clock { TimeOfDay }
-import ./helpers { hours }
+import ./clock { TimeOfDay, stamp }
+import ./helpers { at, hours }
 
 const bakery: [u8] = embed "../examples/bakery.json"
 
@@ -207,9 +207,13 @@ test "the printed account agrees with a plain model" (roles: Roles, cap: SmallCa
     output = run_command(command, input: campaign_text(roles, cap)).stdout
     lines = copy output.lines()[..roles.size]
     willing = roles.count(role => role.if_reached.starts_with("delivered"))
+    end = output.cut_text(" to ").1?.cut('\n').0 else panic("the account has an end")
     for number, role in roles {
+      // These stamps have one digit for the day, so they sort as their times do.
+      has_left = role.opt_out is some(seconds) and stamp(at("23:00") + 1s * seconds) <= end
+      if_passed_over = if has_left { "opted out" } else { "over the cap" }
       expect lines[number].starts_with("손님{number}\t{role.if_reached}")
-        or (willing >= cap and lines[number] == "손님{number}\tover the cap")
+        or (willing >= cap and lines[number] == "손님{number}\t{if_passed_over}")
     }
 
     // Sleepers keep no place under the cap, but get whatever is left of it.

@@ -53,8 +53,8 @@ def run_and_audit(source, followers, *options):
     for name, outcome, *stamp in rows:
         counts[outcome] += 1
         assert bool(stamp) == (outcome == "delivered"), name
-        if outcome == "opted out":
-            assert name in opt_outs and opt_outs[name] <= end, name
+        if outcome != "delivered":
+            assert (outcome == "opted out") == (name in opt_outs and opt_outs[name] <= end), name
         if outcome == "delivered":
             arrival = moment(stamp[0])
             assert start <= arrival <= end, name
