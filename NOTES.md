@@ -1,9 +1,7 @@
 # Notes
 
 ## Open questions about the spec
-- **Should the account show opt-outs that no send ran into?** Here only inboxes know of opt-outs, so
-  someone who opted out and was never reached is `over the cap`. In `sample 1000000`, that's about one
-  in twenty of those. The coordinator could ask the inboxes about them at the end.
+None.
 
 ## Rules that must always hold
 1. I get the announcement at most once, however many lists I'm on.
@@ -16,6 +14,7 @@
    hours and my opt-out cover me.
 8. A campaign with mixed spellings gives exactly the output that it would with each person's first
    spelling throughout, unless it's refused for naming someone twice in one field.
+9. Nobody who had opted out by the campaign's end is shown as `over the cap`.
 
 ## Other rules
 - The lists' own names are compared byte for byte. `list entries` counts every entry.
@@ -27,7 +26,8 @@
 - Only workers set sleepers aside, so each sleeper takes a share for that round trip.
 - A campaign doesn't expire. While its cap has room, it waits for its sleepers, for days if need be.
 - A check is repeated every half second until it's answered.
-- Someone who opts out after getting the announcement stays `delivered`.
+- Someone who opts out after getting the announcement stays `delivered`. Anyone else whose opt-out came
+  at or before the campaign's printed end is `opted out`, whether or not a send reached them.
 - An opt-out stops an offer that arrives at the same moment. One that's set for more than about 18,000
   years on, where the clock ends, is recorded then.
 - A campaign is refused if it has an unknown or repeated field, an empty name or one with control

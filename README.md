@@ -82,10 +82,10 @@ the argument.
   no others. The nodes have those quiet hours, and the campaign's own cap.
 - By the simulation's clock, nobody gets it in those hours, or from their opt-out's time on.
 - If a run ends, its campaign has finished, so there's an account to give.
-- A line says `delivered`, with the time, just when that follower's mailbox has it. It says `opted out`
-  only if the opt-out came by the campaign's end, and `over the cap` only if the mailboxes hold exactly
-  as many as the cap. Someone who is `over the cap` may also have opted out.
-- The count behind the `delivered` total is the number of mailboxes that have it.
+- A line says `delivered`, with the time, just when that follower's mailbox has it. Otherwise it says
+  `opted out` if their opt-out came at or before the campaign's end, and `over the cap` if it didn't. In
+  that last case, the mailboxes hold exactly as many as the cap.
+- The count behind each of those three totals is the number of followers with that outcome.
 
 ## What's only tested
 

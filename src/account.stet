@@ -2,10 +2,14 @@
 import unicode
 import ./campaign { Campaign }
 import ./clock { stamp }
-import ./guarantees { deliveries, the_final_account_is_true, ledger_brackets_deliveries }
+import ./guarantees { deliveries, the_final_account_is_true }
 import ./ledger { Outcome }
 import ./protocol { Follower }
 import ./simulation { Simulation }
+
+fn end_of(simulation: Simulation) -> Moment {
+  simulation.finished_at else panic("nodes only stop once the campaign has finished")
+}
 
 spec fn opted_out_by_end(simulation: Simulation, follower: Follower) -> Bool {
   simulation.finished_at is some(end) and simulation.campaign.opts_out_by(follower, end)
@@ -15,6 +19,20 @@ spec fn opted_out_by_end(simulation: Simulation, follower: Follower) -> Bool {
 spec fn true_outcome(simulation: Simulation, follower: Follower) -> Outcome {
   if simulation.cluster.world().has_received(follower) { return :delivered }
   if opted_out_by_end(simulation, follower) { :opted_out } else { :over_cap }
+}
+
+fn outcome_of(campaign: Campaign, simulation: Simulation, follower: Follower) -> Outcome {
+  proved require simulation.has_finished(campaign), follower < campaign.audience.size
+
+  claim result == true_outcome(simulation, follower)
+
+  proof the_final_account_is_true(simulation.cluster, follower)
+  outcome = simulation.cluster.coordinator.ledger.outcome(follower)
+  if outcome != :over_cap { return outcome }
+
+  // The ledger only knows of the opt-outs that a send ran into.
+  opts_out_at = campaign.audience.value_at(follower).opts_out_at else return :over_cap
+  if opts_out_at <= end_of(simulation) { :opted_out } else { :over_cap }
 }
 
 // Returns the name, the outcome and any time of delivery, separated by tabs.
@@ -33,28 +51,24 @@ pub fn follower_line(campaign: Campaign, simulation: Simulation, follower: Follo
   }
 
   proof the_final_account_is_true(simulation.cluster, follower)
-  outcome = simulation.cluster.coordinator.ledger.outcome(follower)
-  line = "{campaign.name(follower)}\t{outcome.label}"
+  line = "{campaign.name(follower)}\t{outcome_of(campaign, simulation, follower).label}"
   delivery = simulation.cluster.delivery(follower) else return line
   "{line}\t{stamp(delivery.at)}"
 }
 
-fn total(simulation: Simulation, outcome: Outcome) -> Size {
-  proved require simulation.finished_at is not none
+fn total(campaign: Campaign, simulation: Simulation, outcome: Outcome) -> Size {
+  proved require simulation.has_finished(campaign)
 
   claim if outcome == :delivered { result == deliveries(simulation.cluster.world()) }
-  claim result == range_list(0, simulation.campaign.audience.size)
+  claim result == range_list(0, campaign.audience.size)
     .count(each => true_outcome(simulation, Follower(each)) == outcome)
 
-  proof ledger_brackets_deliveries(simulation.cluster)
-  ledger = simulation.cluster.coordinator.ledger
   var count = 0
-  for follower in 0..ledger.statuses.size {
-    invariant if outcome == :delivered {
-      count == ledger.statuses[..follower].count(status => status is :delivered)
-    }
+  for follower in 0..campaign.audience.size {
+    invariant count
+      == range_list(0, follower).count(each => true_outcome(simulation, Follower(each)) == outcome)
 
-    if ledger.outcome(follower) == outcome { count += 1 }
+    if outcome_of(campaign, simulation, follower) == outcome { count += 1 }
   }
 
   count
@@ -73,7 +87,7 @@ pub fn summary(campaign: Campaign, simulation: Simulation) -> Text {
   ]
 
   for outcome in Outcome.all {
-    rows.push(row("  {outcome.label}", total(simulation, outcome)))
+    rows.push(row("  {outcome.label}", total(campaign, simulation, outcome)))
   }
 
   rows.append([
@@ -88,6 +102,6 @@ pub fn summary(campaign: Campaign, simulation: Simulation) -> Text {
     row("messages lost", simulation.mishaps.lost),
   ])
 
-  finished_at = simulation.finished_at else panic("nodes only stop once the campaign has finished")
+  finished_at = end_of(simulation)
   "{stamp(campaign.starts_at)} to {stamp(finished_at)}\n{unicode.format_table(rows, [:left, :right])}"
 }

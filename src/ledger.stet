@@ -126,6 +126,7 @@ pub table Outcome | label: Str {
   over_cap        | "over the cap"
 }
 
+// As far as the coordinator knows. Someone who is over the cap here may have opted out unseen.
 pub fn Ledger.outcome(self, follower: Follower) -> Outcome {
   require @is_finished(), follower < @statuses.size
 
