@@ -479,3 +479,22 @@ test "an opt-out after a delivery, or after the campaign's end, doesn't count" w
 
   with_tool(() => { expect account_of(campaign) == expected })
 }
+
+test "a send that's settled before its check goes out isn't counted as checked" with scenarios {
+  campaign = `{"starts_at": "12:00", "cap": 6, "lists": {"a": ["a", "b", "c", "d", "e", "f"]}}`
+  options = " --seed 16811 --workers 2 --portion 1 --loss 50 --delays 30 --duplicates 50"
+  expected = Printed {
+    lines: [
+      "a\tdelivered\tday 1 12:00:10.464",
+      "b\tdelivered\tday 1 12:00:11.734",
+      "c\tdelivered\tday 1 12:00:09.610",
+      "d\tdelivered\tday 1 12:00:06.569",
+      "e\tdelivered\tday 1 12:00:11.904",
+      "f\tdelivered\tday 1 12:00:19.797",
+    ],
+    span: "day 1 12:00:00.000 to day 1 12:00:22.798",
+    totals: [6, 6, 6, 6, 0, 0, 9, 0, 0, 6, 2, 1, 408, 211],
+  }
+
+  with_tool(() => { expect account_of(campaign, options) == expected })
+}
