@@ -109,3 +109,32 @@ test "a sleeper who has woken goes ahead of those who were listed later" {
   (now, expected) = each((at("13:00") - 1us, [0, 2]), (at("13:00"), [0, 1]))
   expect granted(coordinator.hear(1, now: now)) == expected
 }
+
+// The clock only moves on a wait, so news often comes between a lease's end and its first check.
+type Move = report(u8, Progress) | ask(u8) | finding(u8, Verdict) | step | wait(seconds: u8)
+
+test "the tally counts each ticket that was checked, once, and no others" (moves: List<Move>) {
+  var coordinator = five_followers(cap: 5), now = noon, checked = Set<Ticket>()
+  var grants = List<Grant>()
+  if coordinator.hear(0) is :grant(grant) { grants.push(grant) }
+  for move in moves {
+    var reply: Message? = none
+    match move {
+      :report(choice, progress) => {
+        grant = grants[choice % grants.size]
+        news = grant.recipients.map(recipient => (recipient.follower, progress))
+        reply = coordinator.hear(grant.worker, grant.portion, news, now)
+      }
+      :ask(choice) => reply = coordinator.hear(choice % 2, now: now)
+      :finding(choice, verdict) => {
+        grant = grants[choice % grants.size]
+        coordinator.on_finding(grant.ticket(grant.recipients[0].follower), verdict, now)
+      }
+      :step => if coordinator.step(now) is some(asked) { checked.add(asked) }
+      :wait(seconds) => now += 1s * seconds
+    }
+
+    if reply is some(:grant(grant)) { grants.push(grant) }
+    expect coordinator.tally.uncertain == checked.size
+  }
+}

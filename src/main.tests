@@ -162,6 +162,11 @@ test "under any mix of faults, the totals count what the trace tells of" (
       told = output.lines().count(line => line.starts_with("day ") and line.contains(words))
       expect (label, printed_total(output, label)) == (label, told)
     }
+
+    asked_about = Set.of(
+      output.lines().filter_map(line => line.cut_text("what became of ").1.map(send => Text(send)))
+    )
+    expect printed_total(output, "uncertain sends checked") == asked_about.size
   })
 }
 
