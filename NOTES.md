@@ -39,4 +39,6 @@ None.
 - Workers only slow down or crash in a portion that they've taken, and crash before they report on it.
 - There can be up to 100,000 workers, and as many inbox nodes.
 - The totals under the outcomes count events, so one follower may be in them several times.
+- `uncertain sends checked` counts each send (a follower in a portion) that an inbox was asked about,
+  once, whether or not the question arrived.
 - A message that the network repeats counts twice in `messages sent`, as either copy can be lost.

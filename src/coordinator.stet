@@ -11,7 +11,7 @@ const step_aside_time = 2 * poll_time  // Long enough for another worker to take
 
 pub type PortionSize = Int where it >= 1
 
-type Chore = expire(WorkerId, PortionId) | check(Ticket)
+type Chore = expire(WorkerId, PortionId) | check(Ticket) | recheck(Ticket)
 data Reminder { due: Moment, chore: Chore }
 data Sleeper { wakes: Moment, follower: Follower }
 
@@ -44,7 +44,9 @@ pub type Coordinator {
   // Each held ticket is in a lease, or has a reminder to check it.
   claim every ticket: Ticket {
     if @ledger.holds(ticket) {
-      @watchlist.is_leased(ticket) or @watchlist.has_chore(:check(ticket))
+      @watchlist.is_leased(ticket)
+        or @watchlist.has_chore(:check(ticket))
+        or @watchlist.has_chore(:recheck(ticket))
     }
   }
   // Each lease runs out, even if its worker is never heard from again.
@@ -151,14 +153,14 @@ fn Watchlist.take_chore(edit self) -> Chore? {
 }
 
 // Whatever is still held of this portion may have been sent, so it keeps its share until an inbox
-// says. Returns how many tickets that is.
+// says.
 fn Watchlist.end_lease(
   edit self,
   ledger: Ledger,
   worker: WorkerId,
   portion: PortionId,
   now: Moment,
-) -> Size {
+) {
   claim every other: WorkerId {
     @leases.get(other)
       == if other == worker and (old @leases).get(worker)?.portion == portion {
@@ -178,9 +180,8 @@ fn Watchlist.end_lease(
     }
   }
 
-  if @leases.get(worker)?.portion != portion { return 0 }
-  grant = @leases.swap_remove(worker) else return 0
-  var uncertain = 0
+  if @leases.get(worker)?.portion != portion { return }
+  grant = @leases.swap_remove(worker) else return
   for at, recipient in grant.recipients {
     invariant every done in grant.recipients[..at] {
       if ledger.holds(grant.ticket(done.follower)) {
@@ -189,13 +190,8 @@ fn Watchlist.end_lease(
     }
 
     ticket = grant.ticket(recipient.follower)
-    if ledger.holds(ticket) {
-      uncertain += 1
-      @remind(now, :check(ticket))
-    }
+    if ledger.holds(ticket) { @remind(now, :check(ticket)) }
   }
-
-  uncertain
 }
 
 // The cap has room, and somebody is ready or due to wake.
@@ -290,7 +286,7 @@ pub fn Coordinator.on_report(edit self, report: Report, now: Moment) -> Message 
     @note_progress(report.ticket(follower), progress, now)
   }
 
-  @tally.uncertain += @watchlist.end_lease(@ledger, report.worker, report.portion, now)
+  @watchlist.end_lease(@ledger, report.worker, report.portion, now)
   if @ledger.is_finished() { return :dismiss(report.worker) }
   if @tally.handed_off > handed_off { return :rest(report.worker, now + step_aside_time) }
   @next_assignment(report.worker, now)
@@ -319,10 +315,10 @@ pub fn Coordinator.step(edit self, now: Moment) -> Ticket? {
   if now < try @due() { return none }
   chore = try @watchlist.take_chore()
   match chore {
-    :expire(worker, portion) =>
-      @tally.uncertain += @watchlist.end_lease(@ledger, worker, portion, now)
-    :check(ticket) => if @ledger.holds(ticket) {
-      @watchlist.remind(now + retry_time, chore)
+    :expire(worker, portion) => @watchlist.end_lease(@ledger, worker, portion, now)
+    :check(ticket) | :recheck(ticket) => if @ledger.holds(ticket) {
+      if chore is :check(_) { @tally.uncertain += 1 }
+      @watchlist.remind(now + retry_time, :recheck(ticket))
       return ticket
     }
   }

@@ -99,6 +99,7 @@ test "a repeated report is only counted once" {
     _ = coordinator.hear(0, 1, [(0, :unsent), (1, :set_aside), (2, :uncertain)])
   }
 
+  expect coordinator.checks(noon) == [2]
   expect coordinator.tally == Tally { set_aside: 1, handed_off: 1, uncertain: 1 }
 }
 
