@@ -101,4 +101,4 @@ the argument.
 
 The tests audit the inboxes after generated campaigns and storms of faults, and compare the command's
 output with a plain model. test/large.py audits the printed lines and outcome totals of a million
-followers, and of a stormy campaign in which many opt out only after its end.
+followers, of a stormy campaign in which many opt out only after its end, and of one in mixed spellings.

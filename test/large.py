@@ -3,6 +3,7 @@
 import json
 import os
 import subprocess
+import unicodedata
 
 DAY = 86_400_000  # Times are whole milliseconds, so that ties compare exactly.
 OUTCOMES = ("delivered", "opted out", "over the cap")
@@ -79,3 +80,26 @@ campaign = json.loads(program("sample", "20000", "--seed", "2"))
 for name in campaign["lists"]["coupon_club"]:
     campaign["opt_outs"].setdefault(name, 30 * 86_400)
 assert run_and_audit(json.dumps(campaign).encode(), 20_000, *STORM) < 30 * DAY
+
+# The coupon club's list comes from a system that decomposes names, and so do the opt-outs. It's the
+# first to name the newcomers who are in it, so they're printed decomposed.
+campaign = json.loads(program("sample", "100000", "--seed", "3"))
+lists = campaign["lists"]
+lists["coupon_club"] = [unicodedata.normalize("NFD", name) for name in lists["coupon_club"]]
+first = {}
+for names in lists.values():
+    for name in names:
+        first.setdefault(unicodedata.normalize("NFC", name), name)
+opt_outs = campaign["opt_outs"]
+campaign["opt_outs"] = {unicodedata.normalize("NFD", name): opt_outs[name] for name in opt_outs}
+mixed = json.dumps(campaign).encode()
+
+for label, names in lists.items():
+    lists[label] = [first[unicodedata.normalize("NFC", name)] for name in names]
+campaign["opt_outs"] = {first[name]: after for name, after in opt_outs.items()}
+campaign["quiet_hours"] = {first[name]: hours for name, hours in campaign["quiet_hours"].items()}
+uniform = json.dumps(campaign).encode()
+
+run_and_audit(uniform, 100_000)
+command = ("run", "-", "--followers", "--trace")
+assert program(*command, source=mixed) == program(*command, source=uniform)
