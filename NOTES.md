@@ -33,7 +33,8 @@ None.
 - A campaign is refused if it has an unknown or repeated field, an empty name or one with control
   characters, or quiet hours or an opt-out for someone who is on no list.
 - It's also refused if `quiet_hours` names one person in two spellings, or `opt_outs` does, even if the
-  values agree. The message names the field, and the person as the lists first spell them.
+  values agree. The message names the field, and the person as the lists first spell them. Other
+  refusals quote a name as it's written in the field at fault.
 - The coordinator and the inbox nodes can be cut off for a time, but never lose what they know.
 - No fault's chance can be above 90%, so that a run can finish.
 - Workers only slow down or crash in a portion that they've taken, and crash before they report on it.
