@@ -25,7 +25,7 @@ None.
 - A sleeper keeps no place under the cap, so a tight cap can fill before they wake.
 - Only workers set sleepers aside, so each sleeper takes a share for that round trip.
 - A campaign doesn't expire. While its cap has room, it waits for its sleepers, for days if need be.
-- A check is repeated every half second until it's answered.
+- A check is repeated every half second until the coordinator knows what became of the send.
 - Someone who opts out after getting the announcement stays `delivered`. Anyone else whose opt-out came
   at or before the campaign's printed end is `opted out`, whether or not a send reached them.
 - An opt-out stops an offer that arrives at the same moment. One that's set for more than about 18,000
