@@ -1,20 +1,26 @@
 # Notes
 
 ## Open questions about the spec
-None.
+- Should someone with no open moment left count in `sleepers set aside`? A campaign doesn't wait for
+  them, so for now they're passed over without a share or a trip to a worker, and aren't counted.
 
 ## Rules that must always hold
 1. I get the announcement at most once, however many lists I'm on.
 2. It never arrives in my quiet hours.
 3. It never arrives once my inbox has recorded that I opted out.
 4. We never deliver more than our cap. A send that may have arrived, or still could, holds its share.
-5. The final account has every follower once, and says truly who got it and who had opted out.
-6. Nobody who would accept it is left out while the cap has room.
+5. The final account has every follower once, and says truly who got it and who had opted out, even if
+   the deadline passed while their send was uncertain.
+6. While the cap has room, I'm left out only if I've opted out, or no moment from the campaign's printed
+   end on is both open for me and before any deadline.
 7. However my name is composed on each list, I'm one follower: I get it at most once, and my quiet
-   hours and my opt-out cover me.
+   hours, my night consent and my opt-out cover me.
 8. A campaign with mixed spellings gives exactly the output that it would with each person's first
    spelling throughout, unless it's refused for naming someone twice in one field.
-9. Nobody who had opted out by the campaign's end is shown as `over the cap`.
+9. Nobody who had opted out by the campaign's end is shown as `unreachable`, `over the cap` or
+   `out of time`.
+10. Whatever the network does, I never get it at or after the deadline, nor outside the sending hours
+    unless I consented.
 
 ## Other rules
 - The lists' own names are compared byte for byte. `list entries` counts every entry.
@@ -24,7 +30,12 @@ None.
 - A share that isn't used, as for someone who has opted out, goes to somebody else.
 - A sleeper keeps no place under the cap, so a tight cap can fill before they wake.
 - Only workers set sleepers aside, so each sleeper takes a share for that round trip.
-- A campaign doesn't expire. While its cap has room, it waits for its sleepers, for days if need be.
+- A campaign ends as soon as no share is out, and either its cap is full or nobody who is waiting has an
+  open moment left before any deadline. That may be at its start, or after waiting for days.
+- A worker stops at the deadline. What it hasn't sent counts in `leftovers handed off`, and its unanswered
+  offers are checked. A portion granted before the deadline may be told to its worker again after it.
+- An inbox only judges an offer's timing if the follower has neither got it nor opted out, and the ticket
+  isn't canceled. A refusal cancels the ticket, so a repeat of that offer is `canceled unused`.
 - A check is repeated every half second until the coordinator knows what became of the send.
 - Someone who opts out after getting the announcement stays `delivered`. Anyone else whose opt-out came
   at or before the campaign's printed end is `opted out`, whether or not a send reached them.
@@ -35,6 +46,7 @@ None.
 - It's also refused if `quiet_hours` names one person in two spellings, or `opt_outs` does, even if the
   values agree. The message names the field, and the person as the lists first spell them. Other
   refusals quote a name as it's written in the field at fault.
+- A field that's `null` is malformed, and so is a day in `ends_at` with a sign or a leading zero.
 - The coordinator and the inbox nodes can be cut off for a time, but never lose what they know.
 - No fault's chance can be above 90%, so that a run can finish.
 - Workers only slow down or crash in a portion that they've taken, and crash before they report on it.
