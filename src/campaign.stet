@@ -1,7 +1,7 @@
 // Reads a campaign, and merges its overlapping lists into one audience.
 import json { Json }
 import unicode
-import ./clock { QuietHours, TimeOfDay }
+import ./clock { DailyHours, TimeOfDay }
 import ./protocol { Follower }
 
 pub type Name = Text where is_name(it), "must be a name, with no control characters"
@@ -15,13 +15,13 @@ pub data Form {
   starts_at: TimeOfDay,
   cap: Size,
   lists: Map<Text, List<Name>>,
-  quiet_hours: Map<Text, QuietHours> = Map(),
+  quiet_hours: Map<Text, DailyHours> = Map(),
   opt_outs: Map<Text, Size> = Map(),  // In seconds after the start.
 }
 
 pub Form is Json
 
-pub data Person { quiet: QuietHours? = none, opts_out_at: Moment? = none }
+pub data Person { quiet: DailyHours? = none, opts_out_at: Moment? = none }
 
 // A person's key is their name in NFC, which all canonically equivalent spellings share.
 pub data Campaign {

@@ -33,20 +33,20 @@ pub TimeOfDay is FromText {
 }
 
 // These begin at `from` each day, and end as `to` begins, which may be after midnight.
-pub data QuietHours { from: TimeOfDay, to: TimeOfDay } where from != to
+pub data DailyHours { from: TimeOfDay, to: TimeOfDay } where from != to
 
-pub QuietHours is Shown {
+pub DailyHours is Shown {
   fn text(self) -> Text { "{@from}-{@to}" }
 }
 
-pub QuietHours is FromText {
+pub DailyHours is FromText {
   misfit = "must be two different times, as in 21:00-08:00"
 
-  fn read(text: Str) -> QuietHours? {
+  fn read(text: Str) -> DailyHours? {
     (from_text, some(to_text)) = text.cut('-') else return none
     from = try TimeOfDay.read(from_text)
     to = try TimeOfDay.read(to_text)
-    if from == to { none } else { QuietHours { from, to } }
+    if from == to { none } else { DailyHours { from, to } }
   }
 }
 
@@ -55,13 +55,13 @@ spec fn minutes_between(from: TimeOfDay, to: TimeOfDay) -> Int {
   (to.minute - from.minute).floor_mod(minutes_per_day)
 }
 
-pub fn is_quiet(hours: QuietHours?, now: Moment) -> Bool {
+pub fn is_quiet(hours: DailyHours?, now: Moment) -> Bool {
   // It's quiet if the quiet hours last began less than their length ago.
   claim result
     == (hours is some(quiet)
       and minutes_between(quiet.from, TimeOfDay.at(now)) < minutes_between(quiet.from, quiet.to))
 
-  some(QuietHours { from, to }) = hours else return false
+  some(DailyHours { from, to }) = hours else return false
   minute = TimeOfDay.at(now).minute
   if from.minute < to.minute {
     from.minute <= minute < to.minute
@@ -71,7 +71,7 @@ pub fn is_quiet(hours: QuietHours?, now: Moment) -> Bool {
 }
 
 // Returns the first moment from `now` on that isn't quiet.
-pub fn next_waking(hours: QuietHours?, now: Moment) -> Moment {
+pub fn next_waking(hours: DailyHours?, now: Moment) -> Moment {
   // This leaves out the first and last days that a Moment can hold, 18,000 years away.
   claim if (now + 24h) - (now - 24h) == 48h {
     now <= result < now + 24h and not is_quiet(hours, result) and every moment: Moment {

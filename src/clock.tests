@@ -15,18 +15,18 @@ test "quiet hours run past midnight, and come back every day" {
   expect next_waking(night, at("22:10") + 5s + later) == at("08:00") + 24h + later
 }
 
-test "a sleeper wakes as soon as the quiet hours end" (quiet: QuietHours, ms: u32) {
+test "a sleeper wakes as soon as the quiet hours end" (quiet: DailyHours, ms: u32) {
   now = Moment.from_ms(ms)
   waking = next_waking(quiet, now)
   expect now <= waking < now + 24h and not is_quiet(quiet, waking)
   expect if is_quiet(quiet, now) { is_quiet(quiet, waking - 1us) } else { waking == now }
 }
 
-test "quiet hours read back" (quiet: QuietHours) { expect QuietHours.read("{quiet}") == quiet }
+test "quiet hours read back" (quiet: DailyHours) { expect DailyHours.read("{quiet}") == quiet }
 
 test "malformed quiet hours are refused" {
   text = each("", "21:00", "9:00-10:00", "24:00-08:00", "21:60-08:00", "+1:00-08:00", "08:00-08:00")
-  expect QuietHours.read(text) is none
+  expect DailyHours.read(text) is none
 }
 
 expect stamp(at("21:00") + 24h + 5.25s) == "day 2 21:00:05.250"

@@ -1,6 +1,6 @@
 // All the nodes, and the messages between them. This has no clock and makes no choices. Whoever
 // drives it says what happens next, and may deliver a message late, many times or never.
-import ./clock { QuietHours }
+import ./clock { DailyHours }
 import ./coordinator { Coordinator, PortionSize }
 import ./inbox { Delivery, Inbox }
 import ./protocol { Follower, Message, WorkerId }
@@ -47,7 +47,7 @@ pub spec fn Cluster.world(self) -> World {
 }
 
 // `quiet` has an item for each follower.
-pub fn Cluster.new(quiet: [QuietHours?], cap: Size, layout: Layout, now: Moment) -> Cluster {
+pub fn Cluster.new(quiet: [DailyHours?], cap: Size, layout: Layout, now: Moment) -> Cluster {
   claim result.coordinator.ledger.cap == cap
     and result.coordinator.ledger.statuses.size == quiet.size
     and result.coordinator.quiet == quiet

@@ -72,7 +72,7 @@ fn Cluster.run_calmly(edit self, start: Moment, length: Duration) {
 test "the rules hold on a network that replays old messages" (seed: u32, cap_choice: u8) {
   cap = Int(cap_choice) % 6
   var rng = random.new(seed), now = noon
-  quiet: List<QuietHours?> = [hours("12:00-12:01"), none, hours("12:01-12:02"), none, none, none]
+  quiet: List<DailyHours?> = [hours("12:00-12:01"), none, hours("12:01-12:02"), none, none, none]
   var cluster = Cluster(quiet, cap, Layout { workers: 3, inboxes: 2, portion_size: 2 }, now)
   var arrivals = Map<Follower, Moment>(), opted_out = Set<Follower>()
   for _ in 0..1000 {

@@ -1,6 +1,6 @@
 // The coordinator hands out portions, takes back what wasn't sent, and checks uncertain sends with
 // the inboxes. All of its state is durable.
-import ./clock { QuietHours, next_waking }
+import ./clock { DailyHours, next_waking }
 import ./ledger { Ending, Ledger, Status }
 import ./protocol { Follower, Grant, Message, PortionId, Progress, Recipient, Report, Ticket }
 import ./protocol { Verdict, WorkerId, retry_time, send_time }
@@ -26,7 +26,7 @@ pub type Coordinator {
   pub readonly ledger: Ledger,
   pub readonly last_portion: PortionId = 0,
   pub readonly tally: Tally = Tally {},
-  pub readonly quiet: List<QuietHours?>,
+  pub readonly quiet: List<DailyHours?>,
   portion_size: PortionSize,
   ready: Heap<Follower>,
   sleepers: Heap<Sleeper> = Heap(),
@@ -80,7 +80,7 @@ pub spec fn is_backed(grant: Grant, ledger: Ledger) -> Bool {
   every recipient in grant.recipients { ledger.has_issued(grant.ticket(recipient.follower)) }
 }
 
-pub spec fn passes_on(grant: Grant, quiet: [QuietHours?]) -> Bool {
+pub spec fn passes_on(grant: Grant, quiet: [DailyHours?]) -> Bool {
   every recipient in grant.recipients {
     recipient.follower < quiet.size and recipient.quiet == quiet[recipient.follower]
   }
@@ -91,7 +91,7 @@ fn wakes_before(a: Sleeper, b: Sleeper) -> Bool { a.wakes < b.wakes }
 fn is_due_before(a: Reminder, b: Reminder) -> Bool { a.due < b.due }
 
 // `quiet` has an item for each follower.
-pub fn Coordinator.new(quiet: [QuietHours?], cap: Size, portion_size: PortionSize) -> Coordinator {
+pub fn Coordinator.new(quiet: [DailyHours?], cap: Size, portion_size: PortionSize) -> Coordinator {
   everyone = List.filled_by(quiet.size, follower => Follower(follower))
   Coordinator {
     ledger: Ledger(quiet.size, cap),

@@ -1,4 +1,4 @@
-import ./clock { QuietHours, TimeOfDay }
+import ./clock { DailyHours, TimeOfDay }
 import ./protocol { Ticket }
 
 // Returns a time such as "21:00" on the first day.
@@ -6,8 +6,8 @@ pub fn at(time: Str) -> Moment {
   (TimeOfDay.read(time) else panic("a test's time is valid")).on_first_day()
 }
 
-pub fn hours(text: Str) -> QuietHours {
-  QuietHours.read(text) else panic("a test's quiet hours are valid")
+pub fn hours(text: Str) -> DailyHours {
+  DailyHours.read(text) else panic("a test's hours are valid")
 }
 
 // Returns worker 0's ticket for this follower.

@@ -1,12 +1,12 @@
 // An inbox node keeps the mailboxes of some followers, and has the last word on every delivery.
 // All of its state is durable.
-import ./clock { QuietHours, is_quiet }
+import ./clock { DailyHours, is_quiet }
 import ./protocol { Follower, PortionId, Ticket, Verdict }
 
 pub data Delivery { ticket: Ticket, at: Moment }
 
 pub type Mailbox {
-  pub readonly quiet: QuietHours?,
+  pub readonly quiet: DailyHours?,
   pub readonly has_opted_out: Bool = false,
   pub readonly delivery: Delivery? = none,
   pub readonly closed_through: PortionId = 0,  // Tickets up to this portion are refused.
@@ -64,7 +64,7 @@ pub type Inbox { pub readonly mailboxes: Map<Follower, Mailbox> = Map() }
 
 pub fn Inbox.new() -> Inbox { Inbox {} }
 
-pub fn Inbox.add_mailbox(edit self, follower: Follower, quiet: QuietHours?) {
+pub fn Inbox.add_mailbox(edit self, follower: Follower, quiet: DailyHours?) {
   require not @mailboxes.has(follower)
 
   @mailboxes[follower] = Mailbox { quiet }

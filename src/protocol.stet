@@ -1,5 +1,5 @@
 // What the nodes say to each other. Any message may be lost, repeated, delayed or overtaken.
-import ./clock { QuietHours }
+import ./clock { DailyHours }
 
 pub type Follower = Size  // A position in the campaign's audience.
 pub type WorkerId = Size
@@ -16,7 +16,7 @@ pub type Verdict =
   | asleep     // The ticket arrived in quiet hours. A later one may be accepted.
   | closed     // The ticket was canceled unused. A later one may be accepted.
 
-pub data Recipient { follower: Follower, quiet: QuietHours? }
+pub data Recipient { follower: Follower, quiet: DailyHours? }
 
 // A portion of the audience with its matching share of the cap: a ticket for each recipient.
 pub data Grant {

@@ -1,4 +1,4 @@
-import ./clock { QuietHours }
+import ./clock { DailyHours }
 import ./helpers { at, hours }
 
 const start = at("20:59") + 59s
@@ -41,7 +41,7 @@ fn Subject.is_asleep(self, now: Moment) -> Bool {
 fn campaign_of(subjects: [Subject], cap: Size) -> Campaign {
   var audience = Map<Text, Person>()
   for number, subject in subjects {
-    quiet: QuietHours? = subject.habit.quiet.map(text => hours(text))
+    quiet: DailyHours? = subject.habit.quiet.map(text => hours(text))
     audience["{number}"] = Person { quiet, opts_out_at: subject.opts_out_at() }
   }
 
