@@ -51,9 +51,18 @@ pub fn follower_line(campaign: Campaign, simulation: Simulation, follower: Follo
   }
 
   proof the_final_account_is_true(simulation.cluster, follower)
-  line = "{campaign.name(follower)}\t{outcome_of(campaign, simulation, follower).label}"
+  line = outcome_line(campaign, simulation, follower)
   delivery = simulation.cluster.delivery(follower) else return line
   "{line}\t{stamp(delivery.at)}"
+}
+
+// Returns just the name and the outcome, separated by a tab.
+pub fn outcome_line(campaign: Campaign, simulation: Simulation, follower: Follower) -> Text {
+  proved require simulation.has_finished(campaign), follower < campaign.audience.size
+
+  claim result == "{campaign.name(follower)}\t{true_outcome(simulation, follower).label}"
+
+  "{campaign.name(follower)}\t{outcome_of(campaign, simulation, follower).label}"
 }
 
 fn total(campaign: Campaign, simulation: Simulation, outcome: Outcome) -> Size {

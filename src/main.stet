@@ -24,6 +24,7 @@ type Command =
 
 data RunOptions {
   followers: Bool,  // list each follower's outcome
+  outcomes: Bool,  // print only each follower's name and outcome
   trace: Bool,  // print each message and mishap
   seed: u64 = 1,  // the same seed gives the same run
   workers: Nodes = 8,  // how many workers there are
@@ -36,6 +37,8 @@ data RunOptions {
   slowdowns: Percent = 10,  // percent of portions in which the worker slows down
   crashes: Percent = 5,  // percent of portions in which the worker crashes
 }
+  where not (outcomes and (followers or trace)),
+    "--outcomes can't be used with --followers or --trace"
 
 data SampleOptions {
   cap: Size?,     // the most recipients (nine tenths of the followers by default)
@@ -80,6 +83,14 @@ fn simulate_and_print(campaign: Campaign, options: RunOptions, add: fn([u8]) fai
   var simulation = Simulation(campaign, options.layout(), options.faults(), options.seed)
   while simulation.next() is some(happening) {
     if options.trace { add("{timeline.line(campaign, simulation, happening)}\n") }
+  }
+
+  if options.outcomes {
+    for follower in 0..campaign.audience.size {
+      add("{account.outcome_line(campaign, simulation, follower)}\n")
+    }
+
+    return
   }
 
   if options.trace { add("\n") }

@@ -503,3 +503,28 @@ test "a send that's settled before its check goes out isn't counted as checked" 
 
   with_tool(() => { expect account_of(campaign, options) == expected })
 }
+
+test "--outcomes prints only each follower's name and outcome" with scenarios {
+  campaign = """
+    \{
+      "starts_at": "12:00", "cap": 1,
+      "lists": \{"a": ["{minjun_decomposed}", "c"], "b": ["b", "{minjun}"]},
+      "opt_outs": \{"b": 0}
+    }
+    """
+  expected = "{minjun_decomposed}\tdelivered\nc\tover the cap\nb\topted out\n"
+  nobody = `{"starts_at": "12:00", "cap": 1, "lists": {}}`
+  with_tool(() => {
+    expect run_command("run - --outcomes", input: campaign) == CommandResult { stdout: expected }
+    expect run_command("run - --outcomes", input: nobody) == CommandResult {}
+  })
+}
+
+test "--outcomes is refused with --followers or --trace" with scenarios {
+  others = each("--followers", "--trace", "--followers --trace")
+  stderr = "broadcast: --outcomes can't be used with --followers or --trace (see --help)\n"
+  with_tool(() => {
+    expect run_command("run bakery.json --outcomes {others}")
+      == CommandResult { exit_code: 2, stderr }
+  })
+}
