@@ -74,15 +74,66 @@ pub fn is_quiet(hours: DailyHours?, now: Moment) -> Bool {
 pub fn next_waking(hours: DailyHours?, now: Moment) -> Moment {
   // This leaves out the first and last days that a Moment can hold, 18,000 years away.
   claim if (now + 24h) - (now - 24h) == 48h {
-    now <= result < now + 24h and not is_quiet(hours, result) and every moment: Moment {
-      if now <= moment < result { is_quiet(hours, moment) }
-    }
+    now <= result < now + 24h and not is_quiet(hours, result)
+  }
+
+  claim every moment: Moment {
+    if now <= moment < result { is_quiet(hours, moment) }
   }
 
   quiet = hours else return now
   if not is_quiet(quiet, now) { return now }
   minutes_left = (quiet.to.minute - TimeOfDay.at(now).minute).floor_mod(minutes_per_day)
-  now.round_down(1m) + 1m * minutes_left
+  into_minute = 1us * now.micros().floor_mod(60_000_000)
+  now + (1m * minutes_left - into_minute)
+}
+
+// The hours that bind one person. Night consent leaves them with no sending hours.
+pub data OpenHours { quiet: DailyHours? = none, sending: DailyHours? = none }
+
+// The rest of the day, outside the sending hours. It works like a second set of quiet hours.
+fn OpenHours.off_hours(self) -> DailyHours? {
+  sending = try @sending
+  DailyHours { from: sending.to, to: sending.from }
+}
+
+pub fn OpenHours.is_open(self, now: Moment) -> Bool {
+  // It isn't quiet, and any sending hours last began less than their length ago.
+  claim result
+    == (not is_quiet(@quiet, now)
+      and (if @sending is some(hours) {
+        minutes_between(hours.from, TimeOfDay.at(now)) < minutes_between(hours.from, hours.to)
+      }))
+
+  not is_quiet(@quiet, now) and not is_quiet(@off_hours(), now)
+}
+
+pub fn OpenHours.is_ever_open(self) -> Bool {
+  claim result == any moment: Moment { @is_open(moment) }
+
+  // An open stretch can only begin as the quiet hours end, or as the sending hours begin.
+  midnight = TimeOfDay { minute: 0 }
+  wakes = @quiet?.to else midnight
+  begins = @sending?.from else midnight
+  @is_open(wakes.on_first_day()) or @is_open(begins.on_first_day())
+}
+
+// Returns the first open moment from `now` on, if there is one.
+pub fn OpenHours.next_open(self, now: Moment) -> Moment? {
+  claim every moment: Moment {
+    if now <= moment and @is_open(moment) { result is some(first) and first <= moment }
+  }
+
+  // This leaves out the first and last days that a Moment can hold.
+  claim if result is some(first) and (now + 72h) - (now - 24h) == 96h {
+    now <= first and @is_open(first)
+  }
+
+  if not @is_ever_open() { return none }
+
+  // They may be asleep again by the time that the sending hours begin.
+  awake = next_waking(@quiet, now)
+  next_waking(@quiet, next_waking(@off_hours(), awake))
 }
 
 // Writes a moment as in "day 1 21:00:05.250".

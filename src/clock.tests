@@ -30,3 +30,29 @@ test "malformed quiet hours are refused" {
 }
 
 expect stamp(at("21:00") + 24h + 5.25s) == "day 2 21:00:05.250"
+
+test "sending hours include their start and leave out their end" {
+  (from, to) = each(("08:00", "21:00"), ("18:00", "02:00"))
+  open = OpenHours { sending: hours("{from}-{to}") }
+  expect not open.is_open(at(from) - 1us) and open.is_open(at(from))
+  expect open.is_open(at(to) - 1us) and not open.is_open(at(to))
+  expect open.next_open(at(from) + 23h) == at(from) + 24h
+}
+
+test "someone can wake outside the sending hours, and be asleep again when they begin" {
+  open = OpenHours { quiet: hours("17:00-10:00"), sending: hours("09:00-16:00") }
+  expect open.next_open(at(each("16:00", "17:00"))) == at("10:00") + 24h
+}
+
+test "quiet hours that cover the sending hours leave no open moment" {
+  quiet = hours(each("09:00-16:00", "08:00-17:00", "09:00-08:59"))
+  open = OpenHours { quiet, sending: hours("09:00-16:00") }
+  expect not open.is_ever_open() and open.next_open(at("12:00")) is none
+}
+
+test "the next open moment is the one found by trying each minute" (open: OpenHours, ms: u32) {
+  now = Moment.from_ms(ms)
+  moments = List.filled_by(1441, minutes => max(now, now.round_down(1m) + 1m * minutes))
+  expect open.next_open(now) == moments.first_where(moment => open.is_open(moment))
+  expect open.is_ever_open() == moments.any(moment => open.is_open(moment))
+}
