@@ -95,7 +95,7 @@ pub fn summary(campaign: Campaign, simulation: Simulation) -> Text {
     row("followers", campaign.audience.size),
   ]
 
-  for outcome in Outcome.all {
+  for outcome in [Outcome.delivered, :opted_out, :over_cap] {
     rows.push(row("  {outcome.label}", total(campaign, simulation, outcome)))
   }
 

@@ -1,7 +1,7 @@
 // Reads a campaign, and merges its overlapping lists into one audience.
 import json { Json }
 import unicode
-import ./clock { DailyHours, TimeOfDay }
+import ./clock { DailyHours, OpenHours, TimeOfDay }
 import ./protocol { Follower }
 
 pub type Name = Text where is_name(it), "must be a name, with no control characters"
@@ -36,6 +36,8 @@ fn Campaign.spelling(self, key: Str) -> Str { @spellings.get(key) else key }
 
 // Returns the name as the lists first spell it.
 pub fn Campaign.name(self, follower: Follower) -> Str { @spelling(@audience.key_at(follower)) }
+
+pub fn Campaign.hours_of(self, person: Person) -> OpenHours { OpenHours { quiet: person.quiet } }
 
 pub spec fn Campaign.person(self, follower: Follower) -> Person? {
   @audience.entry_list().get(follower)?.value

@@ -1,6 +1,6 @@
 // All the nodes, and the messages between them. This has no clock and makes no choices. Whoever
 // drives it says what happens next, and may deliver a message late, many times or never.
-import ./clock { DailyHours }
+import ./clock { OpenHours }
 import ./coordinator { Coordinator, PortionSize }
 import ./inbox { Delivery, Inbox }
 import ./protocol { Follower, Message, WorkerId }
@@ -30,7 +30,7 @@ pub type Cluster {
   }
   claim every _, message in @in_flight { @world().is_true(message) }
   claim every method { @world().follows((old self).world()) }
-  claim every method { identical(@coordinator.quiet, old @coordinator.quiet) }
+  claim every method { identical(@coordinator.hours, old @coordinator.hours) }
   claim every method {
     if (old @coordinator).ledger.is_finished() {
       identical(@coordinator.ledger, old @coordinator.ledger)
@@ -46,13 +46,13 @@ pub spec fn Cluster.world(self) -> World {
   World { ledger: @coordinator.ledger, workers: @workers, inboxes: @inboxes }
 }
 
-// `quiet` has an item for each follower.
-pub fn Cluster.new(quiet: [DailyHours?], cap: Size, layout: Layout, now: Moment) -> Cluster {
+// `hours` has an item for each follower.
+pub fn Cluster.new(hours: [OpenHours], cap: Size, layout: Layout, now: Moment) -> Cluster {
   claim result.coordinator.ledger.cap == cap
-    and result.coordinator.ledger.statuses.size == quiet.size
-    and result.coordinator.quiet == quiet
-  claim every follower, hours in quiet {
-    result.world().mailbox(follower) is some(mailbox) and mailbox.quiet == hours
+    and result.coordinator.ledger.statuses.size == hours.size
+    and result.coordinator.hours == hours
+  claim every follower, own in hours {
+    result.world().mailbox(follower) is some(mailbox) and mailbox.hours == own
   }
 
   claim every follower: Follower {
@@ -60,12 +60,12 @@ pub fn Cluster.new(quiet: [DailyHours?], cap: Size, layout: Layout, now: Moment)
   }
 
   var inboxes = List.filled(layout.inboxes, Inbox())
-  for follower, hours in quiet {
-    inboxes[follower % layout.inboxes].add_mailbox(follower, hours)
+  for follower, own in hours {
+    inboxes[follower % layout.inboxes].add_mailbox(follower, own)
   }
 
   Cluster {
-    coordinator: Coordinator(quiet, cap, layout.portion_size),
+    coordinator: Coordinator(hours, cap, layout.portion_size, now),
     workers: List.filled_by(layout.workers, id => Worker(id, now)),
     inboxes,
   }

@@ -1,5 +1,5 @@
 import random
-import ./helpers { at, hours }
+import ./helpers { any_time, at, quiet }
 
 const noon = at("12:00")
 const one_at_a_time = Layout { workers: 2, inboxes: 2, portion_size: 1 }
@@ -25,7 +25,7 @@ fn Cluster.expire_and_check(edit self, now: Moment) {
 }
 
 test "a crashed worker's offer can't spend a share that has moved to someone else" {
-  var cluster = Cluster([hours("12:01-13:00"), none], 1, one_at_a_time, noon)
+  var cluster = Cluster([quiet("12:01-13:00"), any_time], 1, one_at_a_time, noon)
   cluster.ask(0, noon)
   stray_offer = cluster.step_worker(0, noon)
   cluster.crash(0, back_at: noon + 24h)
@@ -40,7 +40,7 @@ test "a crashed worker's offer can't spend a share that has moved to someone els
 }
 
 test "a delivery whose receipt was lost is found, and uses up its share" {
-  var cluster = Cluster([none, none], 1, one_at_a_time, noon)
+  var cluster = Cluster([any_time, any_time], 1, one_at_a_time, noon)
   cluster.ask(0, noon)
   offer = cluster.step_worker(0, noon)
   _ = cluster.pass_on(offer, noon)
@@ -50,7 +50,7 @@ test "a delivery whose receipt was lost is found, and uses up its share" {
 }
 
 test "a campaign finishes even if a worker with a portion never comes back" {
-  var cluster = Cluster([none, none], 2, one_at_a_time, noon)
+  var cluster = Cluster([any_time, any_time], 2, one_at_a_time, noon)
   cluster.ask(1, noon)
   cluster.run_calmly(noon, 10s)
   expect cluster.coordinator.ledger.is_finished()
@@ -72,8 +72,8 @@ fn Cluster.run_calmly(edit self, start: Moment, length: Duration) {
 test "the rules hold on a network that replays old messages" (seed: u32, cap_choice: u8) {
   cap = Int(cap_choice) % 6
   var rng = random.new(seed), now = noon
-  quiet: List<DailyHours?> = [hours("12:00-12:01"), none, hours("12:01-12:02"), none, none, none]
-  var cluster = Cluster(quiet, cap, Layout { workers: 3, inboxes: 2, portion_size: 2 }, now)
+  hours = [quiet("12:00-12:01"), any_time, quiet("12:01-12:02"), any_time, any_time, any_time]
+  var cluster = Cluster(hours, cap, Layout { workers: 3, inboxes: 2, portion_size: 2 }, now)
   var arrivals = Map<Follower, Moment>(), opted_out = Set<Follower>()
   for _ in 0..1000 {
     now += 1ms * rng.below(400)

@@ -1,6 +1,6 @@
 // The coordinator hands out portions, takes back what wasn't sent, and checks uncertain sends with
 // the inboxes. All of its state is durable.
-import ./clock { DailyHours, next_waking }
+import ./clock { OpenHours }
 import ./ledger { Ending, Ledger, Status }
 import ./protocol { Follower, Grant, Message, PortionId, Progress, Recipient, Report, Ticket }
 import ./protocol { Verdict, WorkerId, retry_time, send_time }
@@ -26,7 +26,7 @@ pub type Coordinator {
   pub readonly ledger: Ledger,
   pub readonly last_portion: PortionId = 0,
   pub readonly tally: Tally = Tally {},
-  pub readonly quiet: List<DailyHours?>,
+  pub readonly hours: List<OpenHours>,
   portion_size: PortionSize,
   ready: Heap<Follower>,
   sleepers: Heap<Sleeper> = Heap(),
@@ -35,9 +35,9 @@ pub type Coordinator {
   claim every _, grant in @watchlist.leases {
     is_backed(grant, @ledger) and grant.recipients.size > 0
   }
-  // Workers are told each recipient's own quiet hours.
-  claim @quiet.size == @ledger.statuses.size
-  claim every _, grant in @watchlist.leases { passes_on(grant, @quiet) }
+  // Workers are told each recipient's own hours.
+  claim @hours.size == @ledger.statuses.size
+  claim every _, grant in @watchlist.leases { passes_on(grant, @hours) }
   // Each waiting follower is either ready or asleep, once, and nobody else is.
   claim queues_match(@ledger, @ready.items(), @sleepers.items())
   claim is_heap(@ready.items(), is_listed_before) and is_heap(@sleepers.items(), wakes_before)
@@ -80,9 +80,9 @@ pub spec fn is_backed(grant: Grant, ledger: Ledger) -> Bool {
   every recipient in grant.recipients { ledger.has_issued(grant.ticket(recipient.follower)) }
 }
 
-pub spec fn passes_on(grant: Grant, quiet: [DailyHours?]) -> Bool {
+pub spec fn passes_on(grant: Grant, hours: [OpenHours]) -> Bool {
   every recipient in grant.recipients {
-    recipient.follower < quiet.size and recipient.quiet == quiet[recipient.follower]
+    recipient.follower < hours.size and recipient.hours == hours[recipient.follower]
   }
 }
 
@@ -90,21 +90,29 @@ fn is_listed_before(a: Follower, b: Follower) -> Bool { a < b }
 fn wakes_before(a: Sleeper, b: Sleeper) -> Bool { a.wakes < b.wakes }
 fn is_due_before(a: Reminder, b: Reminder) -> Bool { a.due < b.due }
 
-// `quiet` has an item for each follower.
-pub fn Coordinator.new(quiet: [DailyHours?], cap: Size, portion_size: PortionSize) -> Coordinator {
-  everyone = List.filled_by(quiet.size, follower => Follower(follower))
-  Coordinator {
-    ledger: Ledger(quiet.size, cap),
-    quiet,
+// `hours` has an item for each follower.
+pub fn Coordinator.new(
+  hours: [OpenHours],
+  cap: Size,
+  portion_size: PortionSize,
+  now: Moment,
+) -> Coordinator {
+  everyone = List.filled_by(hours.size, follower => Follower(follower))
+  var coordinator = Coordinator {
+    ledger: Ledger(hours.size, cap),
+    hours,
     portion_size,
     ready: Heap.of(everyone, is_listed_before),
   }
+
+  coordinator.update_line(now)
+  coordinator
 }
 
 pub table ending_of(verdict: Verdict) -> Ending {
-  :delivered         => :delivered
-  :opted_out         => :opted_out
-  :asleep or :closed => :unused
+  :delivered                       => :delivered
+  :opted_out                       => :opted_out
+  :asleep or :off_hours or :closed => :unused
 }
 
 // An uncertain send hasn't ended, so it goes on holding its share.
@@ -116,12 +124,18 @@ pub spec fn reported_ending(report: Report, ticket: Ticket) -> Ending? {
   }
 }
 
+// The first moment from `now` on at which this follower could get the announcement.
+fn Coordinator.next_chance(self, follower: Follower, now: Moment) -> Moment? {
+  @hours[follower].next_open(now)
+}
+
 // Returns whether this was news.
 fn Coordinator.settle(edit self, ticket: Ticket, ending: Ending, now: Moment) -> Bool {
   if not @ledger.settle(ticket, ending) { return false }
   if ending == :unused {
-    follower = ticket.follower
-    @sleepers.push(Sleeper { wakes: next_waking(@quiet[follower], now), follower }, wakes_before)
+    // Someone with no chance left goes straight back in line, where `skip_missed` finds them.
+    wakes = @next_chance(ticket.follower, now) else now
+    @sleepers.push(Sleeper { wakes, follower: ticket.follower }, wakes_before)
   }
 
   true
@@ -209,11 +223,26 @@ fn Coordinator.wake_sleepers(edit self, now: Moment) {
   }
 }
 
+// Gives up on those at the front of the line who have no chance left. Those behind someone who has
+// one can be left until their turn, since they aren't what the campaign is waiting for.
+fn Coordinator.skip_missed(edit self, now: Moment) {
+  if @ledger.is_finished() { return }
+  while @ready.peek() is some(follower) and @next_chance(follower, now) is none {
+    @ledger.give_up(follower)
+    @ready.pop(is_listed_before)
+  }
+}
+
+fn Coordinator.update_line(edit self, now: Moment) {
+  @wake_sleepers(now)
+  @skip_missed(now)
+}
+
 fn Coordinator.new_grant(edit self, worker: WorkerId, now: Moment) -> Grant {
   proved require @ledger.has_room(), not @ready.is_empty(), not @watchlist.leases.has(worker)
 
   claim @ledger.only_lent(old @ledger) and is_backed(result, @ledger)
-  claim result.recipients.size > 0 and passes_on(result, @quiet)
+  claim result.recipients.size > 0 and passes_on(result, @hours)
 
   // Nobody who is ready is passed over for someone who was listed later.
   claim every recipient in result.recipients {
@@ -234,8 +263,13 @@ fn Coordinator.new_grant(edit self, worker: WorkerId, now: Moment) -> Grant {
     }
 
     follower = @ready.pop(is_listed_before) else break
+    if @next_chance(follower, now) is none {
+      @ledger.give_up(follower)
+      continue
+    }
+
     @ledger.reserve(Ticket { worker, portion, follower })
-    recipients.push(Recipient { follower, quiet: @quiet[follower] })
+    recipients.push(Recipient { follower, hours: @hours[follower] })
   }
 
   // That's twice what a healthy worker needs, and time to repeat a few offers.
@@ -249,7 +283,7 @@ fn Coordinator.new_grant(edit self, worker: WorkerId, now: Moment) -> Grant {
 fn Coordinator.next_assignment(edit self, worker: WorkerId, now: Moment) -> Message {
   claim @ledger.only_lent(old @ledger)
   claim result is :rest(_, _) or (result is :grant(grant) and is_backed(grant, @ledger))
-  claim if result is :grant(grant) { grant.recipients.size > 0 and passes_on(grant, @quiet) }
+  claim if result is :grant(grant) { grant.recipients.size > 0 and passes_on(grant, @hours) }
   claim if result is :rest(_, _) { not @has_work(now) }
 
   // A worker only rests for long if no share is out, and then only until the first sleeper wakes.
@@ -259,7 +293,6 @@ fn Coordinator.next_assignment(edit self, worker: WorkerId, now: Moment) -> Mess
 
   // A worker that still has a lease hasn't heard of it.
   if @watchlist.leases.get(worker) is some(grant) { return :grant(grant) }
-  @wake_sleepers(now)
   if @ledger.has_room() and not @ready.is_empty() { return :grant(@new_grant(worker, now)) }
   if @ledger.held == 0 and @sleepers.peek() is some(first) { return :rest(worker, first.wakes) }
   :rest(worker, now + poll_time)
@@ -277,7 +310,7 @@ pub fn Coordinator.on_report(edit self, report: Report, now: Moment) -> Message 
     any _, progress in report.progress { progress is :unsent }
   }
 
-  claim if result is :grant(grant) { grant.recipients.size > 0 and passes_on(grant, @quiet) }
+  claim if result is :grant(grant) { grant.recipients.size > 0 and passes_on(grant, @hours) }
 
   handed_off = @tally.handed_off
   for follower, progress in report.progress {
@@ -287,6 +320,7 @@ pub fn Coordinator.on_report(edit self, report: Report, now: Moment) -> Message 
   }
 
   @watchlist.end_lease(@ledger, report.worker, report.portion, now)
+  @update_line(now)
   if @ledger.is_finished() { return :dismiss(report.worker) }
   if @tally.handed_off > handed_off { return :rest(report.worker, now + step_aside_time) }
   @next_assignment(report.worker, now)
@@ -297,6 +331,7 @@ pub fn Coordinator.on_finding(edit self, ticket: Ticket, verdict: Verdict, now: 
   claim not @ledger.holds(ticket)
 
   _ = @settle(ticket, ending_of(verdict), now)
+  @update_line(now)
 }
 
 // When `step` next has something to do. That may be in the past.

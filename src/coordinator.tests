@@ -1,10 +1,15 @@
-import ./helpers { at, hours, ticket }
+import ./helpers { any_time, at, no_time, quiet, sending, ticket }
 
 const noon = at("12:00")
 
 // There are five followers, in portions of two. Follower 1 sleeps until 13:00.
 fn five_followers(cap: Size) -> Coordinator {
-  Coordinator([none, hours("11:00-13:00"), none, none, none], cap, portion_size: 2)
+  Coordinator(
+    [any_time, quiet("11:00-13:00"), any_time, any_time, any_time],
+    cap,
+    portion_size: 2,
+    now: noon,
+  )
 }
 
 fn Coordinator.hear(
@@ -51,7 +56,7 @@ test "a slow worker steps aside, and its leftovers go to the next one" {
 }
 
 test "workers rest until the last sleeper wakes, and are then dismissed" {
-  var coordinator = Coordinator([hours("11:00-13:00")], cap: 1, portion_size: 2)
+  var coordinator = Coordinator([quiet("11:00-13:00")], cap: 1, portion_size: 2, now: noon)
   _ = coordinator.hear(0)
   expect coordinator.hear(0, 1, [(0, :set_aside)]) == :rest(0, at("13:00"))
   expect granted(coordinator.hear(0, 1, now: at("13:00"))) == [0]
@@ -93,7 +98,8 @@ test "a report that comes after its lease ran out leaves the worker's next lease
 }
 
 test "a repeated report is only counted once" {
-  var coordinator = Coordinator([none, hours("11:00-13:00"), none], cap: 3, portion_size: 3)
+  var coordinator =
+    Coordinator([any_time, quiet("11:00-13:00"), any_time], cap: 3, portion_size: 3, now: noon)
   _ = coordinator.hear(0)
   for _ in 0..2 {
     _ = coordinator.hear(0, 1, [(0, :unsent), (1, :set_aside), (2, :uncertain)])
@@ -138,4 +144,21 @@ test "the tally counts each ticket that was checked, once, and no others" (moves
     if reply is some(:grant(grant)) { grants.push(grant) }
     expect coordinator.tally.uncertain == checked.size
   }
+}
+
+test "someone shut out by the sending hours comes back when they begin" {
+  var coordinator = Coordinator([sending("18:00-02:00")], cap: 1, portion_size: 2, now: noon)
+  expect granted(coordinator.hear(0)) == [0]
+  expect coordinator.hear(0, 1, [(0, :set_aside)]) == :rest(0, at("18:00"))
+  expect granted(coordinator.hear(0, 1, now: at("18:00"))) == [0]
+}
+
+test "someone with no open moment takes no share, and isn't waited for" {
+  hours = [no_time, any_time, no_time, any_time, no_time]
+  var coordinator = Coordinator(hours, cap: 5, portion_size: 2, now: noon)
+  expect granted(coordinator.hear(0)) == [1, 3]
+  _ = coordinator.hear(0, 1, [(1, :answered(:delivered)), (3, :uncertain)])
+  coordinator.on_finding(ticket(1, 3), :delivered, noon)
+  expect coordinator.ledger.is_finished()
+  expect Coordinator([no_time], cap: 1, portion_size: 2, now: noon).ledger.is_finished()
 }

@@ -41,6 +41,9 @@ pub proof fn the_final_account_is_true(cluster: Cluster, follower: Follower) {
     :opted_out => cluster.world().has_declined(follower)
     :over_cap => not cluster.world().has_received(follower)
       and deliveries(cluster.world()) == cluster.coordinator.ledger.cap
+    :out_of_time => not cluster.world().has_received(follower)
+      and deliveries(cluster.world()) < cluster.coordinator.ledger.cap
+    :unreachable => false
   }
 
   ledger_brackets_deliveries(cluster)

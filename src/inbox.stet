@@ -1,18 +1,18 @@
 // An inbox node keeps the mailboxes of some followers, and has the last word on every delivery.
 // All of its state is durable.
-import ./clock { DailyHours, is_quiet }
+import ./clock { OpenHours, is_quiet }
 import ./protocol { Follower, PortionId, Ticket, Verdict }
 
 pub data Delivery { ticket: Ticket, at: Moment }
 
 pub type Mailbox {
-  pub readonly quiet: DailyHours?,
+  pub readonly hours: OpenHours,
   pub readonly has_opted_out: Bool = false,
   pub readonly delivery: Delivery? = none,
   pub readonly closed_through: PortionId = 0,  // Tickets up to this portion are refused.
 }
-  // The announcement never arrives in quiet hours.
-  claim if @delivery is some(delivery) { not is_quiet(@quiet, delivery.at) }
+  // The announcement never arrives in quiet hours, or outside sending hours that bind the follower.
+  claim if @delivery is some(delivery) { @hours.is_open(delivery.at) }
   claim every method { @follows(old self) }
 
 // The ways that a mailbox may change.
@@ -23,7 +23,7 @@ pub spec fn Mailbox.follows(self, before: Mailbox) -> Bool {
     and (if @delivery is some(delivery) and before.delivery is none {
       before.verdict(delivery.ticket) is none
     })
-    and @quiet == before.quiet
+    and @hours == before.hours
     and @closed_through >= before.closed_through
 }
 
@@ -38,12 +38,18 @@ fn Mailbox.close(edit self, ticket: Ticket) {
   @closed_through = max(@closed_through, ticket.portion)
 }
 
+// Returns why an offer can't be accepted at this moment, or none if it can.
+fn refusal(hours: OpenHours, now: Moment) -> Verdict? {
+  if is_quiet(hours.quiet, now) { return :asleep }
+  if hours.is_open(now) { none } else { :off_hours }
+}
+
 fn Mailbox.offer(edit self, ticket: Ticket, now: Moment) -> Verdict {
   if @verdict(ticket) is some(verdict) { return verdict }
-  if is_quiet(@quiet, now) {
+  if refusal(@hours, now) is some(verdict) {
     // This answer frees the share, so a copy of the offer mustn't get in after the follower wakes.
     @close(ticket)
-    return :asleep
+    return verdict
   }
 
   @delivery = Delivery { ticket, at: now }
@@ -64,10 +70,10 @@ pub type Inbox { pub readonly mailboxes: Map<Follower, Mailbox> = Map() }
 
 pub fn Inbox.new() -> Inbox { Inbox {} }
 
-pub fn Inbox.add_mailbox(edit self, follower: Follower, quiet: DailyHours?) {
+pub fn Inbox.add_mailbox(edit self, follower: Follower, hours: OpenHours) {
   require not @mailboxes.has(follower)
 
-  @mailboxes[follower] = Mailbox { quiet }
+  @mailboxes[follower] = Mailbox { hours }
 }
 
 // A worker asks to deliver the announcement.
@@ -76,7 +82,7 @@ pub fn Inbox.offer(edit self, ticket: Ticket, now: Moment) -> Verdict {
   spec mailbox = (old @mailboxes)[ticket.follower]
   claim if ticket.portion > mailbox.closed_through
       and not mailbox.has_opted_out
-      and not is_quiet(mailbox.quiet, now) {
+      and mailbox.hours.is_open(now) {
     result == :delivered and @mailboxes[ticket.follower].delivery is not none
   }
 

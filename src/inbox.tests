@@ -1,8 +1,8 @@
-import ./helpers { at, hours, ticket }
+import ./helpers { at, hours, quiet, ticket }
 
 fn night_inbox() -> Inbox {
   var inbox = Inbox()
-  inbox.add_mailbox(7, hours("21:00-08:00"))
+  inbox.add_mailbox(7, quiet("21:00-08:00"))
   inbox
 }
 
@@ -42,4 +42,13 @@ test "a check shuts out the offer that it overtook, and a stale check reopens no
   expect inbox.check(ticket(1, 7)) == :closed
   expect inbox.offer(ticket(2, 7), at("12:00")) == :closed
   expect inbox.offer(ticket(3, 7), at("12:00")) == :delivered
+}
+
+test "an offer outside the sending hours stays refused, and quiet hours are the first reason" {
+  var inbox = Inbox()
+  inbox.add_mailbox(7, OpenHours { quiet: hours("23:00-07:00"), sending: hours("08:00-21:00") })
+  (time, verdict) = each(("06:59", Verdict.asleep), ("07:59", Verdict.off_hours))
+  expect inbox.offer(ticket(1, 7), at(time)) == verdict
+  expect inbox.offer(ticket(1, 7), at("08:00")) == :closed
+  expect inbox.offer(ticket(2, 7), at("08:00")) == :delivered
 }

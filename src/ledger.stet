@@ -1,7 +1,8 @@
 // The coordinator's record of where each follower stands, and of who holds each unit of the cap.
 import ./protocol { Follower, Ticket }
 
-pub type Status = waiting | held(Ticket) | delivered | opted_out
+// Someone is `missed` once they have no open moment left.
+pub type Status = waiting | held(Ticket) | delivered | opted_out | missed
 
 // What can become of a held ticket.
 pub table Ending | status: Status {
@@ -45,13 +46,13 @@ pub spec fn Ledger.only_settled(self, before: Ledger, endings: fn(Ticket) -> End
     }
 }
 
-// All that changed is that some waiting followers got tickets.
+// All that changed is that some waiting followers got tickets, or were given up on.
 pub spec fn Ledger.only_lent(self, before: Ledger) -> Bool {
   @cap == before.cap
     and @statuses.size == before.statuses.size
     and every follower, status in @statuses {
       status == before.statuses[follower]
-        or (before.statuses[follower] is :waiting and status is :held(_))
+        or (before.statuses[follower] is :waiting and status is :held(_) | :missed)
     }
     and every ticket: Ticket {
       if before.has_issued(ticket) {
@@ -117,6 +118,13 @@ pub fn Ledger.settle(edit self, ticket: Ticket, ending: Ending) -> Bool {
   true
 }
 
+pub fn Ledger.give_up(edit self, follower: Follower) {
+  proved require @statuses.get(follower) == Status.waiting
+
+  @statuses[follower] = :missed
+  @waiting -= 1
+}
+
 pub fn Ledger.is_finished(self) -> Bool { @held == 0 and (@waiting == 0 or @delivered == @cap) }
 
 // A follower's line in the final account.
@@ -124,20 +132,24 @@ pub table Outcome | label: Str {
   delivered       | "delivered"
   opted_out       | "opted out"
   over_cap        | "over the cap"
+  unreachable     | "unreachable"
+  out_of_time     | "out of time"
 }
 
-// As far as the coordinator knows. Someone who is over the cap here may have opted out unseen.
+// As far as the ledger knows. Someone who is left out here may have opted out unseen, or be
+// unreachable.
 pub fn Ledger.outcome(self, follower: Follower) -> Outcome {
   require @is_finished(), follower < @statuses.size
 
-  // Nobody is left out while the cap has room.
+  // While the cap has room, only those who were given up on are left out.
   claim if result == :over_cap { @delivered == @cap }
+  claim if result == :out_of_time { @delivered < @cap and @statuses[follower] == :missed }
   claim never panics
 
   match @statuses[follower] {
     :delivered => :delivered
     :opted_out => :opted_out
-    :waiting => :over_cap
+    :waiting | :missed => if @delivered == @cap { :over_cap } else { :out_of_time }
     :held(_) => panic("a finished ledger holds no tickets")
   }
 }

@@ -30,3 +30,12 @@ test "a full cap finishes the campaign, with an outcome for everyone" {
 
 expect Ledger(followers: 0, cap: 5).is_finished()
 expect Ledger(followers: 5, cap: 0).is_finished()
+
+test "someone who was given up on is over the cap if it fills, and otherwise out of time" {
+  (cap, outcome) = each((1, Outcome.over_cap), (2, Outcome.out_of_time))
+  var ledger = Ledger(followers: 2, cap: cap)
+  ledger.give_up(0)
+  ledger.reserve(ticket(1, 1))
+  expect ledger.settle(ticket(1, 1), :delivered)
+  expect ledger.is_finished() and ledger.outcome(0) == outcome
+}

@@ -1,5 +1,5 @@
 // What the nodes say to each other. Any message may be lost, repeated, delayed or overtaken.
-import ./clock { DailyHours }
+import ./clock { OpenHours }
 
 pub type Follower = Size  // A position in the campaign's audience.
 pub type WorkerId = Size
@@ -14,9 +14,10 @@ pub type Verdict =
   | delivered  // The follower has the announcement.
   | opted_out  // They don't have it, and never will.
   | asleep     // The ticket arrived in quiet hours. A later one may be accepted.
+  | off_hours  // It arrived outside the sending hours. A later one may be accepted.
   | closed     // The ticket was canceled unused. A later one may be accepted.
 
-pub data Recipient { follower: Follower, quiet: DailyHours? }
+pub data Recipient { follower: Follower, hours: OpenHours }
 
 // A portion of the audience with its matching share of the cap: a ticket for each recipient.
 pub data Grant {

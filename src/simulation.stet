@@ -97,16 +97,16 @@ pub spec fn Simulation.is_on_track(self) -> Bool {
   @alarms_are_set() and every at: Moment, event: Event { not @lacks(at, event) }
 }
 
-// The nodes have the campaign's own cap, and each follower's own quiet hours.
+// The nodes have the campaign's own cap, and each follower's own hours.
 spec fn is_set_up_for(cluster: Cluster, campaign: Campaign) -> Bool {
   cluster.coordinator.ledger.cap == campaign.cap
     and cluster.coordinator.ledger.statuses.size == campaign.audience.size
-    and cluster.coordinator.quiet.size == campaign.audience.size
+    and cluster.coordinator.hours.size == campaign.audience.size
     and every follower: Follower {
       if campaign.person(follower) is some(person) {
         cluster.world().mailbox(follower) is some(mailbox)
-          and mailbox.quiet == person.quiet
-          and cluster.coordinator.quiet[follower] == person.quiet
+          and mailbox.hours == campaign.hours_of(person)
+          and cluster.coordinator.hours[follower] == campaign.hours_of(person)
       }
     }
 }
@@ -143,7 +143,7 @@ pub fn Simulation.new(campaign: Campaign, layout: Layout, faults: Faults, seed: 
   people = campaign.audience.values()
   var rng = random.new(seed)
   var simulation = Simulation {
-    cluster: Cluster(people.map(person => person.quiet), campaign.cap, layout, now),
+    cluster: Cluster(people.map(person => campaign.hours_of(person)), campaign.cap, layout, now),
     now,
     faults,
     network: Network(faults, rng.next()),

@@ -79,6 +79,7 @@ fn run_and_audit(
         expect subject.opts_out_at() is some(time) and time <= finished_at
       }
       :over_cap => expect not arrivals.has(follower) and arrivals.size == cap
+      :unreachable | :out_of_time => panic("everyone here has an open moment left")
     }
   }
 

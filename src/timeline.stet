@@ -17,6 +17,7 @@ table verdict_text(verdict: Verdict) -> Str {
   :delivered => "delivered"
   :opted_out => "opted out"
   :asleep    => "refused in quiet hours"
+  :off_hours => "refused outside sending hours"
   :closed    => "canceled unused"
 }
 

@@ -1,6 +1,5 @@
 // A worker takes one portion at a time, offers the announcement to those who are awake, and reports
 // when it has finished or run out of time.
-import ./clock { is_quiet }
 import ./protocol { Follower, Grant, Message, PortionId, Progress, Recipient, Report, Ticket }
 import ./protocol { Verdict, WorkerId, retry_time }
 
@@ -107,7 +106,7 @@ fn Worker.run_errand(edit self, now: Moment) -> Message? {
   recipient = (try @errands.pop_front()).recipient
   follower = recipient.follower
   match @progress[follower] {
-    :unsent if is_quiet(recipient.quiet, now) => {
+    :unsent if not recipient.hours.is_open(now) => {
       @progress[follower] = :set_aside
       none
     }

@@ -1,13 +1,13 @@
-import ./helpers { at, hours, ticket }
+import ./helpers { any_time, at, quiet, sending, ticket }
 
 const noon = at("12:00")
 
 // Follower 1 is asleep at noon.
 fn grant(portion: PortionId) -> Grant {
   recipients: List<Recipient> = [
-    Recipient { follower: 0, quiet: none },
-    Recipient { follower: 1, quiet: hours("11:00-13:00") },
-    Recipient { follower: 2, quiet: hours("21:00-08:00") },
+    Recipient { follower: 0, hours: any_time },
+    Recipient { follower: 1, hours: quiet("11:00-13:00") },
+    Recipient { follower: 2, hours: quiet("21:00-08:00") },
   ]
   Grant { worker: 0, portion, recipients, time_allowed: 2s }
 }
@@ -72,4 +72,11 @@ test "an idle worker keeps asking until it's told to rest or to stop" {
   expect worker.step(noon + 59m) is none and worker.step(noon + 1h) == report(0, [])
   worker.on_dismiss()
   expect worker.due() is none
+}
+
+test "someone whom the sending hours shut out is set aside like any sleeper" {
+  var worker = Worker(0, noon)
+  recipient = Recipient { follower: 0, hours: sending("13:00-21:00") }
+  worker.on_grant(Grant { ..grant(1), recipients: [recipient] }, noon)
+  expect worker.step(noon) is none and worker.step(noon) == report(1, [:set_aside])
 }
