@@ -15,10 +15,17 @@ spec fn opted_out_by_end(simulation: Simulation, follower: Follower) -> Bool {
   simulation.finished_at is some(end) and simulation.campaign.opts_out_by(follower, end)
 }
 
+spec fn is_reachable(campaign: Campaign, follower: Follower) -> Bool {
+  campaign.person(follower) is some(person) and campaign.hours_of(person).is_ever_open()
+}
+
 // This goes by the mailbox and the campaign, and not by what the coordinator was told.
 spec fn true_outcome(simulation: Simulation, follower: Follower) -> Outcome {
   if simulation.cluster.world().has_received(follower) { return :delivered }
-  if opted_out_by_end(simulation, follower) { :opted_out } else { :over_cap }
+  if opted_out_by_end(simulation, follower) { return :opted_out }
+  if not is_reachable(simulation.campaign, follower) { return :unreachable }
+  if deliveries(simulation.cluster.world()) == simulation.campaign.cap { return :over_cap }
+  :out_of_time
 }
 
 fn outcome_of(campaign: Campaign, simulation: Simulation, follower: Follower) -> Outcome {
@@ -28,11 +35,12 @@ fn outcome_of(campaign: Campaign, simulation: Simulation, follower: Follower) ->
 
   proof the_final_account_is_true(simulation.cluster, follower)
   outcome = simulation.cluster.coordinator.ledger.outcome(follower)
-  if outcome != :over_cap { return outcome }
+  if outcome is :delivered | :opted_out { return outcome }
 
   // The ledger only knows of the opt-outs that a send ran into.
-  opts_out_at = campaign.audience.value_at(follower).opts_out_at else return :over_cap
-  if opts_out_at <= end_of(simulation) { :opted_out } else { :over_cap }
+  person = campaign.audience.value_at(follower)
+  if person.opts_out_at is some(time) and time <= end_of(simulation) { return :opted_out }
+  if campaign.hours_of(person).is_ever_open() { outcome } else { :unreachable }
 }
 
 // Returns the name, the outcome and any time of delivery, separated by tabs.
@@ -46,8 +54,12 @@ pub fn follower_line(campaign: Campaign, simulation: Simulation, follower: Follo
     result == "{name}\tdelivered\t{stamp(received.at)}"
   } else if opted_out_by_end(simulation, follower) {
     result == "{name}\topted out"
+  } else if not is_reachable(campaign, follower) {
+    result == "{name}\tunreachable"
+  } else if deliveries(world) == campaign.cap {
+    result == "{name}\tover the cap"
   } else {
-    result == "{name}\tover the cap" and deliveries(world) == campaign.cap
+    result == "{name}\tout of time"
   }
 
   proof the_final_account_is_true(simulation.cluster, follower)
@@ -83,6 +95,10 @@ fn total(campaign: Campaign, simulation: Simulation, outcome: Outcome) -> Size {
   count
 }
 
+fn has_row(campaign: Campaign, outcome: Outcome) -> Bool {
+  outcome is :delivered | :opted_out | :over_cap or campaign.sending_hours is not none
+}
+
 fn row(label: Str, count: Int) -> List<Text> { [label, count.with_commas()] }
 
 pub fn summary(campaign: Campaign, simulation: Simulation) -> Text {
@@ -95,7 +111,8 @@ pub fn summary(campaign: Campaign, simulation: Simulation) -> Text {
     row("followers", campaign.audience.size),
   ]
 
-  for outcome in [Outcome.delivered, :opted_out, :over_cap] {
+  for outcome in Outcome.all {
+    if not has_row(campaign, outcome) { continue }
     rows.push(row("  {outcome.label}", total(campaign, simulation, outcome)))
   }
 

@@ -17,11 +17,17 @@ pub data Form {
   lists: Map<Text, List<Name>>,
   quiet_hours: Map<Text, DailyHours> = Map(),
   opt_outs: Map<Text, Size> = Map(),  // In seconds after the start.
+  sending_hours: DailyHours? = none,
+  night_consent: List<Text>? = none,
 }
 
-pub Form is Json
+pub Form is Json { null_is_none = false }
 
-pub data Person { quiet: DailyHours? = none, opts_out_at: Moment? = none }
+pub data Person {
+  quiet: DailyHours? = none,
+  has_consented: Bool = false,
+  opts_out_at: Moment? = none,
+}
 
 // A person's key is their name in NFC, which all canonically equivalent spellings share.
 pub data Campaign {
@@ -30,6 +36,7 @@ pub data Campaign {
   audience: Map<Text, Person>,  // By key. A person's position here is their number as a `Follower`.
   spellings: Map<Text, Text> = Map(),  // How the lists first spell a key, only where that differs.
   listings: Size,  // The lists' total length.
+  sending_hours: DailyHours? = none,
 }
 
 fn Campaign.spelling(self, key: Str) -> Str { @spellings.get(key) else key }
@@ -37,7 +44,12 @@ fn Campaign.spelling(self, key: Str) -> Str { @spellings.get(key) else key }
 // Returns the name as the lists first spell it.
 pub fn Campaign.name(self, follower: Follower) -> Str { @spelling(@audience.key_at(follower)) }
 
-pub fn Campaign.hours_of(self, person: Person) -> OpenHours { OpenHours { quiet: person.quiet } }
+pub fn Campaign.hours_of(self, person: Person) -> OpenHours {
+  OpenHours {
+    quiet: person.quiet,
+    sending: if person.has_consented { none } else { @sending_hours },
+  }
+}
 
 pub spec fn Campaign.person(self, follower: Follower) -> Person? {
   @audience.entry_list().get(follower)?.value
@@ -108,9 +120,22 @@ spec fn Form.can_apply<T>(self, settings: Map<Text, T>) -> Bool {
   }
 }
 
+spec fn Form.consents(self) -> [Text] { @night_consent else [] }
+
+fn record_consent(edit audience: Map<Text, Person>, names: [Text]) {
+  for name in names {
+    edit person =
+      audience.get(unicode.nfc(name)) else fail BadSetting.not_listed("night_consent", name)
+    person.has_consented = true
+  }
+}
+
 pub fn Campaign.of(form: Form) -> Campaign {
-  // It's refused just when a field names someone who is on no list, or names one person twice.
-  claim succeeds == (form.can_apply(form.quiet_hours) and form.can_apply(form.opt_outs))
+  // It's refused just when a field names someone who is on no list, or gives one person two values.
+  claim succeeds
+    == (form.can_apply(form.quiet_hours)
+      and form.can_apply(form.opt_outs)
+      and every name in form.consents() { form.has_listed(unicode.nfc(name)) })
 
   // The audience has everyone who is on a list, once, and nobody else.
   claim if succeeds {
@@ -138,15 +163,31 @@ pub fn Campaign.of(form: Form) -> Campaign {
     }
   }
 
+  // Just those who are named for it have consented, in any spelling.
+  claim if succeeds {
+    every key, person in result.audience {
+      person.has_consented == any name in form.consents() { unicode.nfc(name) == key }
+    }
+  }
+
   claim if succeeds {
     result.cap == form.cap
+      and result.sending_hours == form.sending_hours
       and result.starts_at == Moment.epoch() + 1m * form.starts_at.minute
       and result.listings == form.lists.values().sum(list => list.size)
   }
 
   starts_at = form.starts_at.on_first_day()
   (audience, spellings) = merge(form.lists)
-  var campaign = Campaign { starts_at, cap: form.cap, audience, spellings, listings: 0 }
+  var campaign = Campaign {
+    starts_at,
+    cap: form.cap,
+    audience,
+    spellings,
+    listings: 0,
+    sending_hours: form.sending_hours,
+  }
+
   for _, list in form.lists { campaign.listings += list.size }
 
   // Skipping an unknown name could hide a typo, and then disturb the person that it meant.
@@ -198,6 +239,7 @@ pub fn Campaign.of(form: Form) -> Campaign {
     person.opts_out_at = starts_at + Duration.from_seconds(seconds)
   }
 
+  if form.night_consent is some(names) { record_consent(edit campaign.audience, names) }
   campaign
 }
 

@@ -1,6 +1,6 @@
 // What a business can rely on. These hold in every state that a cluster can reach, whatever was
 // lost, repeated, delayed or crashed on the way. The followers' own rules are claims on `Mailbox`.
-import ./clock { is_quiet }
+import ./clock { OpenHours, is_quiet }
 import ./cluster { Cluster }
 import ./protocol { Follower, Ticket }
 import ./safety { World }
@@ -57,6 +57,8 @@ pub proof fn a_run_honors_its_campaign(simulation: Simulation, follower: Followe
   claim if world.mailbox(follower)?.delivery is some(delivery) {
     campaign.person(follower) is some(person)
       and not is_quiet(person.quiet, delivery.at)
+      and (person.has_consented
+        or OpenHours { sending: campaign.sending_hours }.is_open(delivery.at))
       and (if person.opts_out_at is some(time) { delivery.at < time })
   }
 

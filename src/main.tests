@@ -528,3 +528,73 @@ test "--outcomes is refused with --followers or --trace" with scenarios {
       == CommandResult { exit_code: 2, stderr }
   })
 }
+
+const no_faults = "--loss 0 --duplicates 0 --delays 0 --outages 0 --slowdowns 0 --crashes 0"
+
+fn outcomes_of(campaign: Str, options: Str = no_faults) -> Text {
+  outcome = run_command("run - --outcomes {options}", input: campaign)
+  expect outcome.exit_code == 0 and outcome.stderr == ""
+  outcome.stdout
+}
+
+test "night consent in any spelling lifts the sending hours, but not quiet hours" with scenarios {
+  doyun = "\u{b3c4}\u{c724}"
+  doyun_decomposed = "\u{1103}\u{1169}\u{110b}\u{1172}\u{11ab}"
+  campaign = """
+    \{
+      "starts_at": "22:00", "cap": 2, "lists": \{"a": ["서연", "지우", "{minjun}", "{doyun}"]},
+      "sending_hours": "08:00-21:00",
+      "night_consent": ["{minjun_decomposed}", "{doyun}", "{doyun_decomposed}"],
+      "quiet_hours": \{"{doyun}": "21:00-09:00"}
+    }
+    """
+  expected = "서연\tdelivered\n지우\tover the cap\n{minjun}\tdelivered\n{doyun}\tover the cap\n"
+  with_tool(() => { expect outcomes_of(campaign) == expected })
+}
+
+test "someone is unreachable just if no time of day is open for them" with scenarios {
+  campaign = """
+    \{
+      "starts_at": "12:00", "cap": 9, "lists": \{"a": ["a", "b", "c", "d", "e"]},
+      "sending_hours": "09:00-16:00", "night_consent": ["c"],
+      "quiet_hours": \{
+        "a": "09:00-16:00", "b": "09:01-17:00", "c": "09:00-16:00", "d": "08:00-17:00",
+        "e": "11:00-10:00"
+      },
+      "opt_outs": \{"d": 0}
+    }
+    """
+  expected = "a\tunreachable\nb\tdelivered\nc\tdelivered\nd\topted out\ne\tdelivered\n"
+  with_tool(() => {
+    expect outcomes_of(campaign) == expected
+    expect account_of(campaign, " {no_faults}").totals[2..8] == [5, 3, 1, 0, 1, 0]
+  })
+}
+
+fn noon_campaign(fields: Str) -> Text {
+  `{"starts_at": "12:00", "cap": 1, "lists": {"a": ["a"]}` + fields + "}"
+}
+
+test "night consent has no effect without sending hours" with scenarios {
+  command = "run - --followers --trace"
+  with_tool(() => {
+    expect run_command(command, input: noon_campaign(`, "night_consent": ["a", "a"]`))
+      == CommandResult { stdout: run_command(command, input: noon_campaign("")).stdout }
+  })
+}
+
+test "a bad value for when to send exits with 1, and names its field" with scenarios {
+  (field, value) = each(
+    ("sending_hours", `"08:00-08:00"`),
+    ("sending_hours", `"8-21"`),
+    ("sending_hours", "null"),
+    ("night_consent", `["b"]`),
+    ("night_consent", `["a", 1]`),
+    ("night_consent", `"a"`),
+    ("night_consent", "null"),
+  )
+  with_tool(() => {
+    outcome = run_command("run -", input: noon_campaign(", \"{field}\": {value}"))
+    expect outcome.exit_code == 1 and outcome.stdout == "" and outcome.stderr.contains(field)
+  })
+}
