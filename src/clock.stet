@@ -136,6 +136,9 @@ pub fn OpenHours.next_open(self, now: Moment) -> Moment? {
   next_waking(@quiet, next_waking(@off_hours(), awake))
 }
 
+// The deadline's own moment is already too late.
+pub fn is_too_late(ends_at: Moment?, now: Moment) -> Bool { ends_at is some(end) and end <= now }
+
 // Writes a moment as in "day 1 21:00:05.250".
 pub fn stamp(now: Moment) -> Text {
   day = now.seconds() / (minutes_per_day * 60) + 1

@@ -1,6 +1,6 @@
 // An inbox node keeps the mailboxes of some followers, and has the last word on every delivery.
 // All of its state is durable.
-import ./clock { OpenHours, is_quiet }
+import ./clock { OpenHours, is_quiet, is_too_late }
 import ./protocol { Follower, PortionId, Ticket, Verdict }
 
 pub data Delivery { ticket: Ticket, at: Moment }
@@ -39,14 +39,15 @@ fn Mailbox.close(edit self, ticket: Ticket) {
 }
 
 // Returns why an offer can't be accepted at this moment, or none if it can.
-fn refusal(hours: OpenHours, now: Moment) -> Verdict? {
+fn refusal(hours: OpenHours, ends_at: Moment?, now: Moment) -> Verdict? {
+  if is_too_late(ends_at, now) { return :too_late }
   if is_quiet(hours.quiet, now) { return :asleep }
   if hours.is_open(now) { none } else { :off_hours }
 }
 
-fn Mailbox.offer(edit self, ticket: Ticket, now: Moment) -> Verdict {
+fn Mailbox.offer(edit self, ticket: Ticket, ends_at: Moment?, now: Moment) -> Verdict {
   if @verdict(ticket) is some(verdict) { return verdict }
-  if refusal(@hours, now) is some(verdict) {
+  if refusal(@hours, ends_at, now) is some(verdict) {
     // This answer frees the share, so a copy of the offer mustn't get in after the follower wakes.
     @close(ticket)
     return verdict
@@ -66,9 +67,16 @@ fn Mailbox.check(edit self, ticket: Ticket) -> Verdict {
 
 fn Mailbox.opt_out(edit self) { @has_opted_out = true }
 
-pub type Inbox { pub readonly mailboxes: Map<Follower, Mailbox> = Map() }
+pub type Inbox {
+  pub readonly mailboxes: Map<Follower, Mailbox> = Map(),
+  pub readonly ends_at: Moment?,
+}
+  // The announcement never arrives at or after the deadline.
+  claim every _, mailbox in @mailboxes {
+    if mailbox.delivery is some(delivery) { not is_too_late(@ends_at, delivery.at) }
+  }
 
-pub fn Inbox.new() -> Inbox { Inbox {} }
+pub fn Inbox.new(ends_at: Moment? = none) -> Inbox { Inbox { ends_at } }
 
 pub fn Inbox.add_mailbox(edit self, follower: Follower, hours: OpenHours) {
   require not @mailboxes.has(follower)
@@ -82,11 +90,12 @@ pub fn Inbox.offer(edit self, ticket: Ticket, now: Moment) -> Verdict {
   spec mailbox = (old @mailboxes)[ticket.follower]
   claim if ticket.portion > mailbox.closed_through
       and not mailbox.has_opted_out
+      and not is_too_late(@ends_at, now)
       and mailbox.hours.is_open(now) {
     result == :delivered and @mailboxes[ticket.follower].delivery is not none
   }
 
-  @mailboxes[ticket.follower].offer(ticket, now)
+  @mailboxes[ticket.follower].offer(ticket, @ends_at, now)
 }
 
 // The coordinator asks what became of an uncertain send.

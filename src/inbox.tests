@@ -52,3 +52,18 @@ test "an offer outside the sending hours stays refused, and quiet hours are the 
   expect inbox.offer(ticket(1, 7), at("08:00")) == :closed
   expect inbox.offer(ticket(2, 7), at("08:00")) == :delivered
 }
+
+test "from the deadline on, an offer is too late, whatever else is wrong with its timing" {
+  var inbox = Inbox(ends_at: at("20:00"))
+  inbox.add_mailbox(7, OpenHours { quiet: hours("23:00-07:00"), sending: hours("08:00-21:00") })
+  expect inbox.offer(ticket(1, 7), at(each("20:00", "21:00", "23:00"))) == :too_late
+  expect inbox.mailboxes[7].delivery is none
+}
+
+test "an offer that arrived just in time still counts after the deadline" {
+  var inbox = Inbox(ends_at: at("20:00"))
+  inbox.add_mailbox(7, OpenHours {})
+  expect inbox.offer(ticket(1, 7), at("20:00") - 1us) == :delivered
+  expect inbox.offer(ticket(1, 7), at("20:01")) == :delivered
+  expect inbox.check(ticket(1, 7)) == :delivered
+}

@@ -13,6 +13,7 @@ pub data Ticket { worker: WorkerId, portion: PortionId, follower: Follower }
 pub type Verdict =
   | delivered  // The follower has the announcement.
   | opted_out  // They don't have it, and never will.
+  | too_late   // The ticket arrived at or after the campaign's deadline.
   | asleep     // The ticket arrived in quiet hours. A later one may be accepted.
   | off_hours  // It arrived outside the sending hours. A later one may be accepted.
   | closed     // The ticket was canceled unused. A later one may be accepted.
@@ -25,6 +26,7 @@ pub data Grant {
   portion: PortionId,
   recipients: List<Recipient>,
   time_allowed: Duration,
+  ends_at: Moment? = none,  // The campaign's deadline, which may cut that time short.
 }
 
 pub fn Grant.ticket(self, follower: Follower) -> Ticket {

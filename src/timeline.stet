@@ -16,6 +16,7 @@ fn node_name(node: Node) -> Text {
 table verdict_text(verdict: Verdict) -> Str {
   :delivered => "delivered"
   :opted_out => "opted out"
+  :too_late  => "refused too late"
   :asleep    => "refused in quiet hours"
   :off_hours => "refused outside sending hours"
   :closed    => "canceled unused"

@@ -133,7 +133,8 @@ pub fn Worker.on_grant(edit self, grant: Grant, now: Moment) {
 
   if grant.portion <= @portion or @is_sending() { return }
   @portion = grant.portion
-  @activity = :sending(now + grant.time_allowed)
+  time_up = now + grant.time_allowed
+  @activity = :sending(if grant.ends_at is some(end) { min(end, time_up) } else { time_up })
   @progress.clear()
   @errands.clear()
   for recipient in grant.recipients {

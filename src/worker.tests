@@ -80,3 +80,13 @@ test "someone whom the sending hours shut out is set aside like any sleeper" {
   worker.on_grant(Grant { ..grant(1), recipients: [recipient] }, noon)
   expect worker.step(noon) is none and worker.step(noon) == report(1, [:set_aside])
 }
+
+test "a worker stops at the campaign's deadline, and hands back the rest" {
+  var worker = Worker(0, noon)
+  worker.on_grant(Grant { ..grant(1), ends_at: noon + 1s }, noon)
+  expect worker.step(noon + 1s - 1us) == :offer(ticket(1, 0))
+  expect worker.step(noon + 1s) == report(1, [:uncertain, :unsent, :unsent])
+
+  worker.on_grant(Grant { ..grant(2), ends_at: noon + 1s }, noon + 2s)
+  expect worker.step(noon + 2s) == report(2, [:unsent, :unsent, :unsent])
+}
