@@ -47,7 +47,13 @@ pub spec fn Cluster.world(self) -> World {
 }
 
 // `hours` has an item for each follower.
-pub fn Cluster.new(hours: [OpenHours], cap: Size, layout: Layout, now: Moment) -> Cluster {
+pub fn Cluster.new(
+  hours: [OpenHours],
+  cap: Size,
+  layout: Layout,
+  now: Moment,
+  ends_at: Moment? = none,
+) -> Cluster {
   claim result.coordinator.ledger.cap == cap
     and result.coordinator.ledger.statuses.size == hours.size
     and result.coordinator.hours == hours
@@ -59,13 +65,13 @@ pub fn Cluster.new(hours: [OpenHours], cap: Size, layout: Layout, now: Moment) -
     not result.world().has_opted_out(follower) and not result.world().has_received(follower)
   }
 
-  var inboxes = List.filled(layout.inboxes, Inbox())
+  var inboxes = List.filled(layout.inboxes, Inbox(ends_at))
   for follower, own in hours {
     inboxes[follower % layout.inboxes].add_mailbox(follower, own)
   }
 
   Cluster {
-    coordinator: Coordinator(hours, cap, layout.portion_size, now),
+    coordinator: Coordinator(hours, cap, layout.portion_size, now, ends_at),
     workers: List.filled_by(layout.workers, id => Worker(id, now)),
     inboxes,
   }

@@ -111,3 +111,12 @@ test "the rules hold on a network that replays old messages" (seed: u32, cap_cho
   cluster.run_calmly(now, 30s)
   expect cluster.coordinator.ledger.is_finished() and cluster.workers[0].due() is none
 }
+
+test "an offer that was sent in time is refused if it arrives at the deadline" {
+  var cluster = Cluster([any_time], 1, one_at_a_time, noon, ends_at: at("12:01"))
+  cluster.ask(0, noon)
+  offer = cluster.step_worker(0, noon)
+  _ = cluster.pass_on(offer, at("12:01"))
+  cluster.run_calmly(at("12:01"), 1s)
+  expect cluster.delivery(0) is none and cluster.coordinator.ledger.outcome(0) == :out_of_time
+}

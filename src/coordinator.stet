@@ -1,6 +1,6 @@
 // The coordinator hands out portions, takes back what wasn't sent, and checks uncertain sends with
 // the inboxes. All of its state is durable.
-import ./clock { OpenHours }
+import ./clock { OpenHours, is_too_late }
 import ./ledger { Ending, Ledger, Status }
 import ./protocol { Follower, Grant, Message, PortionId, Progress, Recipient, Report, Ticket }
 import ./protocol { Verdict, WorkerId, retry_time, send_time }
@@ -11,7 +11,7 @@ const step_aside_time = 2 * poll_time  // Long enough for another worker to take
 
 pub type PortionSize = Int where it >= 1
 
-type Chore = expire(WorkerId, PortionId) | check(Ticket) | recheck(Ticket)
+type Chore = expire(WorkerId, PortionId) | check(Ticket) | recheck(Ticket) | watch_clock
 data Reminder { due: Moment, chore: Chore }
 data Sleeper { wakes: Moment, follower: Follower }
 
@@ -27,6 +27,7 @@ pub type Coordinator {
   pub readonly last_portion: PortionId = 0,
   pub readonly tally: Tally = Tally {},
   pub readonly hours: List<OpenHours>,
+  pub readonly ends_at: Moment?,
   portion_size: PortionSize,
   ready: Heap<Follower>,
   sleepers: Heap<Sleeper> = Heap(),
@@ -96,16 +97,18 @@ pub fn Coordinator.new(
   cap: Size,
   portion_size: PortionSize,
   now: Moment,
+  ends_at: Moment? = none,
 ) -> Coordinator {
   everyone = List.filled_by(hours.size, follower => Follower(follower))
   var coordinator = Coordinator {
     ledger: Ledger(hours.size, cap),
     hours,
+    ends_at,
     portion_size,
     ready: Heap.of(everyone, is_listed_before),
   }
 
-  coordinator.update_line(now)
+  coordinator.watch_clock(now)
   coordinator
 }
 
@@ -126,7 +129,8 @@ pub spec fn reported_ending(report: Report, ticket: Ticket) -> Ending? {
 
 // The first moment from `now` on at which this follower could get the announcement.
 fn Coordinator.next_chance(self, follower: Follower, now: Moment) -> Moment? {
-  @hours[follower].next_open(now)
+  opens = try @hours[follower].next_open(now)
+  if is_too_late(@ends_at, opens) { none } else { opens }
 }
 
 // Returns whether this was news.
@@ -238,6 +242,15 @@ fn Coordinator.update_line(edit self, now: Moment) {
   @skip_missed(now)
 }
 
+// With a deadline, the last chance can pass while no worker is heard from. That only happens on the
+// minute, as hours and deadlines are written in minutes.
+fn Coordinator.watch_clock(edit self, now: Moment) {
+  @update_line(now)
+  if @ends_at is not none and not @ledger.is_finished() {
+    @watchlist.remind(now.round_down(1m) + 1m, :watch_clock)
+  }
+}
+
 fn Coordinator.new_grant(edit self, worker: WorkerId, now: Moment) -> Grant {
   proved require @ledger.has_room(), not @ready.is_empty(), not @watchlist.leases.has(worker)
 
@@ -274,7 +287,7 @@ fn Coordinator.new_grant(edit self, worker: WorkerId, now: Moment) -> Grant {
 
   // That's twice what a healthy worker needs, and time to repeat a few offers.
   time_allowed = 2 * send_time * recipients.size + 3 * retry_time
-  grant = Grant { worker, portion, recipients, time_allowed }
+  grant = Grant { worker, portion, recipients, time_allowed, ends_at: @ends_at }
   @watchlist.leases[worker] = grant
   @watchlist.remind(now + time_allowed + grace_time, :expire(worker, portion))
   grant
@@ -345,7 +358,7 @@ pub fn Coordinator.due(self) -> Moment? {
 // Does the next thing that's due, and returns a ticket to check with its inbox, if there is one.
 pub fn Coordinator.step(edit self, now: Moment) -> Ticket? {
   // Time alone never frees a share.
-  claim identical(@ledger, old @ledger)
+  claim @ledger.only_gave_up(old @ledger)
 
   if now < try @due() { return none }
   chore = try @watchlist.take_chore()
@@ -356,6 +369,7 @@ pub fn Coordinator.step(edit self, now: Moment) -> Ticket? {
       @watchlist.remind(now + retry_time, :recheck(ticket))
       return ticket
     }
+    :watch_clock => @watch_clock(now)
   }
 
   none

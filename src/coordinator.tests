@@ -162,3 +162,28 @@ test "someone with no open moment takes no share, and isn't waited for" {
   expect coordinator.ledger.is_finished()
   expect Coordinator([no_time], cap: 1, portion_size: 2, now: noon).ledger.is_finished()
 }
+
+test "a sleeper is only waited for if they wake before the deadline" {
+  (ends_at, is_waited_for) = each((at("13:00"), false), (at("13:01"), true))
+  coordinator = Coordinator([quiet("11:00-13:00")], 1, 2, noon, ends_at)
+  expect coordinator.ledger.is_finished() != is_waited_for
+}
+
+test "no portion is granted from the deadline on, but uncertain sends are still resolved" {
+  ends_at = at("12:01")
+  var coordinator = Coordinator([any_time, any_time, any_time], 3, 1, noon, ends_at)
+  expect granted(coordinator.hear(0, now: ends_at - 1us)) == [0]
+  expect coordinator.hear(1, now: ends_at) == :rest(1, ends_at + poll_time)
+  expect coordinator.checks(at("23:00")) == [0] and not coordinator.ledger.is_finished()
+
+  coordinator.on_finding(ticket(1, 0), :delivered, at("23:00"))
+  expect coordinator.ledger.outcome(0) == :delivered
+  expect coordinator.ledger.outcome(each(1, 2)) == :out_of_time
+}
+
+test "a campaign ends as the last chance passes, even if no worker is heard from" {
+  var coordinator = Coordinator([sending("08:00-12:02")], 1, 2, noon + 5s, ends_at: at("18:00"))
+  expect coordinator.checks(at("12:02") - 1us) == [] and not coordinator.ledger.is_finished()
+  expect coordinator.checks(at("12:02")) == [] and coordinator.ledger.is_finished()
+  expect coordinator.due() is none
+}

@@ -63,6 +63,19 @@ pub spec fn Ledger.only_lent(self, before: Ledger) -> Bool {
     }
 }
 
+// All that changed is that some waiting followers were given up on.
+pub spec fn Ledger.only_gave_up(self, before: Ledger) -> Bool {
+  @cap == before.cap
+    and @held == before.held
+    and @delivered == before.delivered
+    and @statuses.size == before.statuses.size
+    and identical(@issued, before.issued)
+    and every follower, status in @statuses {
+      status == before.statuses[follower]
+        or (before.statuses[follower] is :waiting and status is :missed)
+    }
+}
+
 // The ledger only acts on news: `endings` has each ticket that it was told of, and how it ended.
 pub spec fn Ledger.follows(self, before: Ledger, endings: fn(Ticket) -> Ending?) -> Bool {
   @cap == before.cap
