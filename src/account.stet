@@ -96,7 +96,9 @@ fn total(campaign: Campaign, simulation: Simulation, outcome: Outcome) -> Size {
 }
 
 fn has_row(campaign: Campaign, outcome: Outcome) -> Bool {
-  outcome is :delivered | :opted_out | :over_cap or campaign.sending_hours is not none
+  outcome is :delivered | :opted_out | :over_cap
+    or campaign.sending_hours is not none
+    or campaign.ends_at is not none
 }
 
 fn row(label: Str, count: Int) -> List<Text> { [label, count.with_commas()] }

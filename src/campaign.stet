@@ -1,7 +1,7 @@
 // Reads a campaign, and merges its overlapping lists into one audience.
 import json { Json }
 import unicode
-import ./clock { DailyHours, OpenHours, TimeOfDay }
+import ./clock { DailyHours, Deadline, OpenHours, TimeOfDay, is_too_late }
 import ./protocol { Follower }
 
 pub type Name = Text where is_name(it), "must be a name, with no control characters"
@@ -19,6 +19,7 @@ pub data Form {
   opt_outs: Map<Text, Size> = Map(),  // In seconds after the start.
   sending_hours: DailyHours? = none,
   night_consent: List<Text>? = none,
+  ends_at: Deadline? = none,
 }
 
 pub Form is Json { null_is_none = false }
@@ -37,6 +38,7 @@ pub data Campaign {
   spellings: Map<Text, Text> = Map(),  // How the lists first spell a key, only where that differs.
   listings: Size,  // The lists' total length.
   sending_hours: DailyHours? = none,
+  ends_at: Moment? = none,
 }
 
 fn Campaign.spelling(self, key: Str) -> Str { @spellings.get(key) else key }
@@ -65,7 +67,10 @@ pub spec fn Campaign.starts_before_opt_outs(self) -> Bool {
   }
 }
 
-pub type BadSetting = not_listed(field: Text, name: Text) | named_twice(field: Text, name: Text)
+pub type BadSetting =
+  | not_listed(field: Text, name: Text)
+  | named_twice(field: Text, name: Text)
+  | ends_too_soon
 
 pub BadSetting is Shown {
   fn text(self) -> Text {
@@ -74,6 +79,7 @@ pub BadSetting is Shown {
       :named_twice(field, name) => {
         "{field} names {json.quote(name)} twice, in different Unicode spellings"
       }
+      :ends_too_soon => "ends_at must be after starts_at, which is on day 1"
     }
   }
 }
@@ -131,11 +137,13 @@ fn record_consent(edit audience: Map<Text, Person>, names: [Text]) {
 }
 
 pub fn Campaign.of(form: Form) -> Campaign {
-  // It's refused just when a field names someone who is on no list, or gives one person two values.
+  // It's refused just when a field names someone who is on no list, or gives one person two values,
+  // or the deadline isn't after the start.
   claim succeeds
     == (form.can_apply(form.quiet_hours)
       and form.can_apply(form.opt_outs)
-      and every name in form.consents() { form.has_listed(unicode.nfc(name)) })
+      and every name in form.consents() { form.has_listed(unicode.nfc(name)) }
+      and (if form.ends_at is some(end) { end.day > 1 or end.time.minute > form.starts_at.minute }))
 
   // The audience has everyone who is on a list, once, and nobody else.
   claim if succeeds {
@@ -173,11 +181,14 @@ pub fn Campaign.of(form: Form) -> Campaign {
   claim if succeeds {
     result.cap == form.cap
       and result.sending_hours == form.sending_hours
+      and result.ends_at == form.ends_at?.moment()
       and result.starts_at == Moment.epoch() + 1m * form.starts_at.minute
       and result.listings == form.lists.values().sum(list => list.size)
   }
 
   starts_at = form.starts_at.on_first_day()
+  ends_at = form.ends_at?.moment()
+  if is_too_late(ends_at, starts_at) { fail BadSetting.ends_too_soon }
   (audience, spellings) = merge(form.lists)
   var campaign = Campaign {
     starts_at,
@@ -186,6 +197,7 @@ pub fn Campaign.of(form: Form) -> Campaign {
     spellings,
     listings: 0,
     sending_hours: form.sending_hours,
+    ends_at,
   }
 
   for _, list in form.lists { campaign.listings += list.size }

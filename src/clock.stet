@@ -136,6 +136,31 @@ pub fn OpenHours.next_open(self, now: Moment) -> Moment? {
   next_waking(@quiet, next_waking(@off_hours(), awake))
 }
 
+pub type Day = Int where 1 <= it <= 999
+
+pub data Deadline { day: Day, time: TimeOfDay }
+
+pub fn Deadline.moment(self) -> Moment {
+  claim result == Moment.epoch() + 1m * ((@day - 1) * minutes_per_day + @time.minute)
+
+  @time.on_first_day() + 24h * (@day - 1)
+}
+
+pub Deadline is Shown {
+  fn text(self) -> Text { "day {@day} {@time}" }
+}
+
+pub Deadline is FromText {
+  misfit = "must be a day from 1 to 999 and a time, as in day 2 09:00"
+
+  fn read(text: Str) -> Deadline? {
+    (day_digits, some(time_text)) = (try text.strip_prefix("day ")).cut(' ') else return none
+    if day_digits.starts_with("0") { return none }
+    day = try Day.of(try day_digits.parse_digits(10))
+    Deadline { day, time: try TimeOfDay.read(time_text) }
+  }
+}
+
 // The deadline's own moment is already too late.
 pub fn is_too_late(ends_at: Moment?, now: Moment) -> Bool { ends_at is some(end) and end <= now }
 

@@ -56,3 +56,18 @@ test "the next open moment is the one found by trying each minute" (open: OpenHo
   expect open.next_open(now) == moments.first_where(moment => open.is_open(moment))
   expect open.is_ever_open() == moments.any(moment => open.is_open(moment))
 }
+
+test "a deadline reads back, and counts days as the account does" (deadline: Deadline) {
+  expect Deadline.read("{deadline}") == deadline
+  expect stamp(deadline.moment()) == "{deadline}:00.000"
+}
+
+test "a malformed deadline is refused" {
+  for day in ["", "0", "1000", "99999999999999999999", "02", "+2", "-2", " 2", "2 "] {
+    expect Deadline.read("day {day} 09:00") is none
+  }
+
+  for text in ["", "09:00", "day 2", "Day 2 09:00", "day 2 9:00", "day 2 24:00", "day 2 09:00:00"] {
+    expect Deadline.read(text) is none
+  }
+}

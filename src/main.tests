@@ -592,9 +592,86 @@ test "a bad value for when to send exits with 1, and names its field" with scena
     ("night_consent", `["a", 1]`),
     ("night_consent", `"a"`),
     ("night_consent", "null"),
+    ("ends_at", `"day 1 12:00"`),
+    ("ends_at", `"day 1 11:59"`),
+    ("ends_at", `"day 1000 12:00"`),
+    ("ends_at", "null"),
   )
   with_tool(() => {
     outcome = run_command("run -", input: noon_campaign(", \"{field}\": {value}"))
     expect outcome.exit_code == 1 and outcome.stdout == "" and outcome.stderr.contains(field)
+  })
+}
+
+test "a campaign waits for those who wake before the deadline, and no longer" with scenarios {
+  campaign = """
+    \{
+      "starts_at": "22:00", "ends_at": "day 2 08:00", "cap": 9,
+      "lists": \{"a": ["a", "b", "c", "d", "e"]},
+      "quiet_hours": \{
+        "b": "21:00-07:59", "c": "21:00-08:00", "d": "21:00-09:00", "e": "21:00-09:00"
+      },
+      "opt_outs": \{"d": 3600, "e": 35990}
+    }
+    """
+  expected = "a\tdelivered\nb\tdelivered\nc\tout of time\nd\topted out\ne\tout of time\n"
+  with_tool(() => {
+    expect outcomes_of(campaign) == expected
+    expect account_of(campaign, " {no_faults}").totals[2..8] == [5, 2, 1, 0, 0, 2]
+  })
+}
+
+test "sending hours, consent and a deadline hold together on a faulty network" with scenarios {
+  campaign = """
+    \{
+      "starts_at": "02:00", "ends_at": "day 1 18:00", "cap": 4,
+      "lists": \{"a": ["a", "b", "c"], "b": ["c", "d", "e", "f"]},
+      "sending_hours": "18:00-02:00", "night_consent": ["b", "c", "d", "f"],
+      "quiet_hours": \{"c": "01:00-07:00", "d": "01:00-19:00", "e": "17:00-03:00"},
+      "opt_outs": \{"f": 0}
+    }
+    """
+  options = "--seed 7 --workers 2 --portion 2 --loss 30 --duplicates 30 --delays 30 --crashes 40"
+  expected =
+    "a\tout of time\nb\tdelivered\nc\tdelivered\nd\tout of time\ne\tunreachable\nf\topted out\n"
+  with_tool(() => { expect outcomes_of(campaign, options) == expected })
+}
+
+test "each follower has the first outcome that applies, and the totals have all five"
+    with scenarios {
+  campaign = """
+    \{
+      "starts_at": "12:00", "cap": 0, "lists": \{"a": ["a", "b", "c"]},
+      "quiet_hours": \{"a": "08:00-21:00", "b": "08:00-21:00", "c": "11:00-14:00"},
+      "opt_outs": \{"a": 0}, "sending_hours": "08:00-21:00", "ends_at": "day 1 13:00"
+    }
+    """
+  expected = """
+    a\topted out
+    b\tunreachable
+    c\tover the cap
+
+    day 1 12:00:00.000 to day 1 12:00:00.000
+    list entries              3
+    cap                       0
+    followers                 3
+      delivered               0
+      opted out               1
+      over the cap            1
+      unreachable             1
+      out of time             0
+
+    portions granted          0
+    sleepers set aside        0
+    leftovers handed off      0
+    uncertain sends checked   0
+    worker slowdowns          0
+    worker crashes            0
+    messages sent            16
+    messages lost             0
+
+    """
+  with_tool(() => {
+    expect run_command("run - --followers", input: campaign) == CommandResult { stdout: expected }
   })
 }

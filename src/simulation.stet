@@ -143,7 +143,13 @@ pub fn Simulation.new(campaign: Campaign, layout: Layout, faults: Faults, seed: 
   people = campaign.audience.values()
   var rng = random.new(seed)
   var simulation = Simulation {
-    cluster: Cluster(people.map(person => campaign.hours_of(person)), campaign.cap, layout, now),
+    cluster: Cluster(
+      people.map(person => campaign.hours_of(person)),
+      campaign.cap,
+      layout,
+      now,
+      campaign.ends_at,
+    ),
     now,
     faults,
     network: Network(faults, rng.next()),
@@ -153,6 +159,7 @@ pub fn Simulation.new(campaign: Campaign, layout: Layout, faults: Faults, seed: 
     campaign: proof_only(campaign),
   }
 
+  simulation.set_coordinator_alarm()
   for worker in 0..layout.workers {
     invariant every at: Moment, event: Event { not simulation.lacks(at, event) }
     invariant every done in 0..worker { simulation.machines[done].alarm is not none }
