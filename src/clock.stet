@@ -3,14 +3,15 @@
 
 const minutes_per_day = 24 * 60
 
-pub type Minute = Int where 0 <= it < minutes_per_day
+// This is narrow because every follower's hours are held several times over.
+pub type Minute = i16 where 0 <= it < minutes_per_day
 
 pub data TimeOfDay { minute: Minute }
 
 pub fn TimeOfDay.at(now: Moment) -> TimeOfDay {
   claim result.minute == now.micros().floor_mod(86_400_000_000) / 60_000_000
 
-  TimeOfDay { minute: now.seconds().floor_div(60).floor_mod(minutes_per_day) }
+  TimeOfDay { minute: Minute(now.seconds().floor_div(60).floor_mod(minutes_per_day)) }
 }
 
 pub fn TimeOfDay.on_first_day(self) -> Moment { Moment.from_seconds(@minute * 60) }

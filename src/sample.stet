@@ -2,12 +2,12 @@
 // asleep while it runs.
 import random
 import ./campaign { Form, Name }
-import ./clock { DailyHours, TimeOfDay }
+import ./clock { DailyHours, Minute, TimeOfDay }
 import ./network { roll }
 
 const given_names: List<Text> = ["민준", "서연", "지우", "도윤", "하윤", "시우", "유나", "은우"]
 
-fn on_the_hour(hour: Int) -> TimeOfDay { TimeOfDay { minute: hour * 60 } }
+fn on_the_hour(hour: Int) -> TimeOfDay { TimeOfDay { minute: Minute(hour * 60) } }
 
 fn made_up_quiet_hours(edit rng: random.Rng) -> DailyHours {
   // A few people work nights.
