@@ -1,7 +1,7 @@
 // These tests run the real main on a simulated machine.
 import server/scenarios { CommandResult, run_command }
 import ./campaign { Form, Name }
-import ./clock { TimeOfDay, stamp }
+import ./clock { Deadline, TimeOfDay, stamp }
 import ./helpers { at, hours }
 
 const bakery: [u8] = embed "../examples/bakery.json"
@@ -673,5 +673,30 @@ test "each follower has the first outcome that applies, and the totals have all 
     """
   with_tool(() => {
     expect run_command("run - --followers", input: campaign) == CommandResult { stdout: expected }
+  })
+}
+
+test "the trace gives the first reason that an offer's timing is wrong" with scenarios {
+  // One worker needs over a minute for this portion, so some offers are on their way at 21:00.
+  (quiet, ends_at, reason) = each(
+    ("21:00-07:00", "day 1 21:00", "too late"),
+    ("21:00-07:00", "day 1 22:00", "in quiet hours"),
+    ("23:00-07:00", "day 1 22:00", "outside sending hours"),
+  )
+  names = List.filled_by(6100, number => Name("{number}"))
+  campaign = json.encode(Form {
+    starts_at: TimeOfDay { minute: 20 * 60 + 59 },
+    cap: names.size,
+    lists: Map.of_pairs([("all", names)]),
+    quiet_hours: Map.of(names, name => (Text(name), hours(quiet))),
+    sending_hours: hours("08:00-21:00"),
+    ends_at: Deadline.read(ends_at),
+  })
+
+  with_tool(() => {
+    output =
+      run_command("run - --trace --workers 1 --portion 6100 {no_faults}", input: campaign).stdout
+    refusals = output.lines().filter(line => line.contains("refused"))
+    expect refusals.size > 0 and refusals.all(line => line.ends_with("): refused {reason}"))
   })
 }

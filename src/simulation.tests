@@ -24,7 +24,28 @@ table Habit    | quiet: Str?   | from: Int | to: Int {
   seldom_awake | "09:01-09:00" | 541       | 540
 }
 
-data Subject { habit: Habit, opts_out_after: u8? }
+data Subject { habit: Habit, opts_out_after: u8?, has_consented: Bool = false }
+
+// Sending hours, counted in the same way. Some leave a habit one open minute, or none.
+table Shift | sending: Str? | from: Int | minutes: Int {
+  all_day   | none          | 0         | 1440
+  daytime   | "08:00-21:00" | 480       | 780
+  overnight | "21:00-08:01" | 1260      | 661
+  brief     | "21:00-21:01" | 1260      | 1
+}
+
+table Cutoff        | minutes_after_nine: Int? {
+  endless           | none
+  at_once           | 0
+  soon              | 1
+  morning           | 660
+  just_past_morning | 661
+  next_week         | 10_080
+}
+
+data Terms { shift: Shift = :all_day, cutoff: Cutoff = :endless }
+
+fn Terms.ends_at(self) -> Moment? { at("21:00") + 1m * (try @cutoff.minutes_after_nine) }
 
 fn Subject.opts_out_at(self) -> Moment? { start + 100ms * Int(try @opts_out_after) }
 
@@ -38,14 +59,41 @@ fn Subject.is_asleep(self, now: Moment) -> Bool {
   false
 }
 
-fn campaign_of(subjects: [Subject], cap: Size) -> Campaign {
+fn Terms.allows(self, subject: Subject, now: Moment) -> Bool {
+  minute = now.seconds() / 60
+  if @cutoff.minutes_after_nine is some(minutes) and minute >= 1260 + minutes { return false }
+  habit = subject.habit
+  (minute - habit.from).floor_mod(1440) >= (habit.to - habit.from).floor_mod(1440)
+    and (subject.has_consented or (minute - @shift.from).floor_mod(1440) < @shift.minutes)
+}
+
+fn Terms.leaves_a_chance(self, subject: Subject, now: Moment) -> Bool {
+  for minutes in 0..1440 {
+    if @allows(subject, now + 1m * minutes) { return true }
+  }
+
+  false
+}
+
+fn campaign_of(subjects: [Subject], cap: Size, terms: Terms = Terms {}) -> Campaign {
   var audience = Map<Text, Person>()
   for number, subject in subjects {
     quiet: DailyHours? = subject.habit.quiet.map(text => hours(text))
-    audience["{number}"] = Person { quiet, opts_out_at: subject.opts_out_at() }
+    audience["{number}"] = Person {
+      quiet,
+      has_consented: subject.has_consented,
+      opts_out_at: subject.opts_out_at(),
+    }
   }
 
-  Campaign { starts_at: start, cap, audience, listings: subjects.size }
+  Campaign {
+    starts_at: start,
+    cap,
+    audience,
+    listings: subjects.size,
+    sending_hours: terms.shift.sending.map(text => hours(text)),
+    ends_at: terms.ends_at(),
+  }
 }
 
 // Runs to the end, and judges by what the inboxes hold.
@@ -55,10 +103,21 @@ fn run_and_audit(
   layout: Layout,
   faults: Faults,
   seed: u64,
+  terms: Terms = Terms {},
 ) -> Simulation {
-  var simulation = Simulation(campaign_of(subjects, cap), layout, faults, seed)
+  var simulation = Simulation(campaign_of(subjects, cap, terms), layout, faults, seed)
   var arrivals = Map<Follower, Moment>()
+  var portions = 0, held = 0, last_held_at = start
   while simulation.next() is some(happening) {
+    coordinator = simulation.cluster.coordinator
+    if coordinator.last_portion > portions and terms.ends_at() is some(end) {
+      expect simulation.now < end
+    }
+
+    if held > 0 { last_held_at = simulation.now }
+    portions = coordinator.last_portion
+    held = coordinator.ledger.held
+
     :received(:offer(ticket)) = happening else continue
     delivery = simulation.cluster.delivery(ticket.follower) else continue
     expect delivery.at == arrivals.get_or_insert(ticket.follower, simulation.now)
@@ -67,11 +126,13 @@ fn run_and_audit(
 
   finished_at = simulation.finished_at else panic("the campaign never finished")
   expect simulation.cluster.in_flight.is_empty()
+  var was_waiting_in_hope = false
   for follower, subject in subjects {
     match simulation.cluster.coordinator.ledger.outcome(follower) {
       :delivered => {
         arrival = arrivals[follower]
         expect arrival <= finished_at and not subject.is_asleep(arrival)
+        expect terms.allows(subject, arrival)
         if subject.opts_out_at() is some(time) { expect arrival < time }
       }
       :opted_out => {
@@ -79,10 +140,16 @@ fn run_and_audit(
         expect subject.opts_out_at() is some(time) and time <= finished_at
       }
       :over_cap => expect not arrivals.has(follower) and arrivals.size == cap
-      :unreachable | :out_of_time => panic("everyone here has an open moment left")
+      :unreachable | :out_of_time => {
+        expect not arrivals.has(follower) and arrivals.size < cap
+        expect not terms.leaves_a_chance(subject, finished_at)
+        if terms.allows(subject, finished_at - 1us) { was_waiting_in_hope = true }
+      }
     }
   }
 
+  // It ends as the last share comes back, or else as the last chance passes.
+  expect finished_at == last_held_at or was_waiting_in_hope
   simulation
 }
 
@@ -96,6 +163,7 @@ fn crowd(size: Size) -> List<Subject> {
   List.filled_by(size, number => Subject {
     habit: Habit.all[number % Habit.all.size],
     opts_out_after: if number % 7 == 0 { u8(number % 256) } else { none },
+    has_consented: number % 3 == 0,
   })
 }
 
@@ -191,4 +259,23 @@ test "workers slow down and crash as often as was asked, whoever is in their por
   portions = simulation.cluster.coordinator.last_portion
   expect is_near_rate(simulation.mishaps.slowdowns, portions, slowdowns)
   expect is_near_rate(simulation.mishaps.crashes, portions, crashes)
+}
+
+test "any campaign keeps to its sending hours and its deadline, and ends on time" (
+  subjects: List<Subject>,
+  cap: u8,
+  terms: Terms,
+  sizes: (Few, Few, Several),
+  is_stormy: Bool,
+  seed: u64,
+) {
+  layout = Layout { workers: sizes.0, inboxes: sizes.1, portion_size: sizes.2 }
+  _ = run_and_audit(subjects, cap, layout, if is_stormy { storm } else { Faults {} }, seed, terms)
+}
+
+test "a crowd in a storm keeps to each kind of sending hours and deadline" {
+  terms = Terms { shift: each(Shift.all), cutoff: each(Cutoff.all) }
+  for seed in 0..3 {
+    _ = run_and_audit(crowd(300), 255, small, storm, u64(seed), terms)
+  }
 }
