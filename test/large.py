@@ -1,12 +1,15 @@
 #!/usr/bin/env python3
 """Runs large campaigns through the built program, and audits each account against its campaign."""
+import functools
 import json
+import math
 import os
 import subprocess
 import unicodedata
 
 DAY = 86_400_000  # Times are whole milliseconds, so that ties compare exactly.
 OUTCOMES = ("delivered", "opted out", "over the cap")
+TIMED_OUTCOMES = (*OUTCOMES, "unreachable", "out of time")
 STORM = "--loss 20 --duplicates 20 --delays 20 --outages 20 --slowdowns 30 --crashes 30".split()
 
 
@@ -25,9 +28,24 @@ def moment(stamp):
     return (int(day) - 1) * DAY + time_of_day(time)
 
 
-def is_quiet(hours, now):
-    start, end = map(time_of_day, hours.split("-"))
+@functools.cache
+def start_and_end(hours):
+    return tuple(map(time_of_day, hours.split("-")))
+
+
+def is_within(hours, now):
+    start, end = start_and_end(hours)
     return start <= now % DAY < end if start < end else not end <= now % DAY < start
+
+
+def is_open(quiet, sending, now):
+    return not (quiet and is_within(quiet, now)) and (not sending or is_within(sending, now))
+
+
+@functools.cache
+def next_open(quiet, sending, now):
+    moments = (max(now, now - now % 60_000 + 60_000 * minutes) for minutes in range(1441))
+    return next((each for each in moments if is_open(quiet, sending, each)), math.inf)
 
 
 def read_summary(summary):
@@ -37,7 +55,7 @@ def read_summary(summary):
     return start, end, [(label, int(count.replace(",", ""))) for label, count in rows]
 
 
-def run_and_audit(source, followers, *options):
+def run_and_audit(source, followers, *options, fills_cap=True):
     campaign = json.loads(source)
     output = program("run", "-", "--followers", *options, source=source).decode()
     account, summary, _ = output.split("\n\n")
@@ -50,30 +68,58 @@ def run_and_audit(source, followers, *options):
     assert [row[0] for row in rows] == list(dict.fromkeys(entries))
 
     opt_outs = {name: start + 1000 * after for name, after in campaign["opt_outs"].items()}
-    counts = dict.fromkeys(OUTCOMES, 0)
+    consented = set(campaign.get("night_consent", ()))
+    deadline = moment(campaign["ends_at"]) if "ends_at" in campaign else math.inf
+    is_timed = "sending_hours" in campaign or "ends_at" in campaign
+    counts = dict.fromkeys(TIMED_OUTCOMES if is_timed else OUTCOMES, 0)
     for name, outcome, *stamp in rows:
         counts[outcome] += 1
+        quiet = campaign["quiet_hours"].get(name)
+        sending = None if name in consented else campaign.get("sending_hours")
         assert bool(stamp) == (outcome == "delivered"), name
         if outcome != "delivered":
             assert (outcome == "opted out") == (name in opt_outs and opt_outs[name] <= end), name
+        if outcome not in ("delivered", "opted out"):
+            chance = next_open(quiet, sending, end)
+            reason = "over the cap" if fills_cap else "out of time"
+            assert outcome == ("unreachable" if chance == math.inf else reason), name
+            assert fills_cap or chance >= deadline, name
         if outcome == "delivered":
             arrival = moment(stamp[0])
             assert start <= arrival <= end, name
-            if name in campaign["quiet_hours"]:
-                assert not is_quiet(campaign["quiet_hours"][name], arrival), name
+            assert is_open(quiet, sending, arrival) and arrival < deadline, name
             if name in opt_outs:
                 assert arrival < opt_outs[name], name
 
     sizes = [("list entries", len(entries)), ("cap", campaign["cap"]), ("followers", followers)]
     assert totals == sizes + list(counts.items()), totals
 
-    # More people would accept it than the cap allows, so it has to be met exactly.
-    assert counts["delivered"] == campaign["cap"], counts
-    assert counts["opted out"] > 0 and counts["over the cap"] > 0, counts
+    # More people would accept it than the cap allows, so given time, it has to be met exactly.
+    if fills_cap:
+        assert counts["delivered"] == campaign["cap"] and counts["over the cap"] > 0, counts
+    else:
+        assert 0 < counts["delivered"] < campaign["cap"] and counts["out of time"] > 0, counts
+    assert counts["opted out"] > 0, counts
     return end
 
 
-run_and_audit(program("sample", "1000000"), 1_000_000)
+million = program("sample", "1000000")
+run_and_audit(million, 1_000_000)
+
+# It starts at night, those who work nights are unreachable, and the deadline cuts the morning short.
+campaign = json.loads(million)
+assert list(campaign) == ["starts_at", "cap", "lists", "quiet_hours", "opt_outs"]
+campaign["night_consent"] = campaign["lists"]["coupon_club"]
+campaign.update(sending_hours="09:00-16:00", ends_at="day 2 09:10")
+run_and_audit(json.dumps(campaign).encode(), 1_000_000, fills_cap=False)
+
+# In a storm, sending for three minutes a day takes days, and a deadline finds many sends uncertain.
+campaign = json.loads(program("sample", "20000", "--seed", "4"))
+campaign["sending_hours"] = "07:59-08:02"
+assert run_and_audit(json.dumps(campaign).encode(), 20_000, *STORM) > 2 * DAY
+campaign["ends_at"] = "day 2 08:01"
+end = run_and_audit(json.dumps(campaign).encode(), 20_000, *STORM, fills_cap=False)
+assert end > moment(campaign["ends_at"])
 
 # A sample's opt-outs all come in its first ten minutes. Here many more come long after its end.
 campaign = json.loads(program("sample", "20000", "--seed", "2"))
