@@ -128,8 +128,24 @@ spec fn Form.can_apply<T>(self, settings: Map<Text, T>) -> Bool {
 
 spec fn Form.consents(self) -> [Text] { @night_consent else [] }
 
+// All that changed is that the people with these names have consented.
+spec fn adds_consent(after: Map<Text, Person>, before: Map<Text, Person>, names: [Text]) -> Bool {
+  every key: Text { after.has(key) == before.has(key) } and every key, person in after {
+    before.get(key) is some(earlier)
+      and person.quiet == earlier.quiet
+      and person.opts_out_at == earlier.opts_out_at
+      and person.has_consented
+        == (earlier.has_consented or any name in names { unicode.nfc(name) == key })
+  }
+}
+
 fn record_consent(edit audience: Map<Text, Person>, names: [Text]) {
-  for name in names {
+  claim succeeds == every name in names { (old audience).has(unicode.nfc(name)) }
+  claim if succeeds { adds_consent(audience, old audience, names) }
+
+  for at, name in names {
+    invariant adds_consent(audience, old audience, names[..at])
+
     edit person =
       audience.get(unicode.nfc(name)) else fail BadSetting.not_listed("night_consent", name)
     person.has_consented = true

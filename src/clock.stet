@@ -75,10 +75,12 @@ pub fn is_quiet(hours: DailyHours?, now: Moment) -> Bool {
 pub fn next_waking(hours: DailyHours?, now: Moment) -> Moment {
   // This leaves out the first and last days that a Moment can hold, 18,000 years away.
   claim if (now + 24h) - (now - 24h) == 48h {
-    now <= result < now + 24h and not is_quiet(hours, result)
+    result < now + 24h
+      and not is_quiet(hours, result)
+      and (if is_quiet(hours, now) { TimeOfDay.at(result) == hours?.to } else { result == now })
   }
 
-  claim every moment: Moment {
+  claim now <= result and every moment: Moment {
     if now <= moment < result { is_quiet(hours, moment) }
   }
 
@@ -121,20 +123,20 @@ pub fn OpenHours.is_ever_open(self) -> Bool {
 
 // Returns the first open moment from `now` on, if there is one.
 pub fn OpenHours.next_open(self, now: Moment) -> Moment? {
+  claim if result is some(first) { now <= first }
   claim every moment: Moment {
     if now <= moment and @is_open(moment) { result is some(first) and first <= moment }
   }
 
   // This leaves out the first and last days that a Moment can hold.
-  claim if result is some(first) and (now + 72h) - (now - 24h) == 96h {
-    now <= first and @is_open(first)
-  }
+  claim if result is some(first) and (now + 72h) - (now - 24h) == 96h { @is_open(first) }
 
   if not @is_ever_open() { return none }
 
   // They may be asleep again by the time that the sending hours begin.
   awake = next_waking(@quiet, now)
-  next_waking(@quiet, next_waking(@off_hours(), awake))
+  allowed = next_waking(@off_hours(), awake)
+  next_waking(@quiet, allowed)
 }
 
 pub type Day = Int where 1 <= it <= 999
@@ -164,6 +166,24 @@ pub Deadline is FromText {
 
 // The deadline's own moment is already too late.
 pub fn is_too_late(ends_at: Moment?, now: Moment) -> Bool { ends_at is some(end) and end <= now }
+
+// No moment from `now` on is both open and before any deadline.
+pub spec fn OpenHours.has_no_chance(self, ends_at: Moment?, now: Moment) -> Bool {
+  opaque
+
+  every moment: Moment {
+    if now <= moment and @is_open(moment) { ends_at is some(end) and end <= moment }
+  }
+}
+
+// Returns the first moment from `now` on at which the announcement could be accepted.
+pub fn OpenHours.next_chance(self, ends_at: Moment?, now: Moment) -> Moment? {
+  claim if result is none { @has_no_chance(ends_at, now) }
+  claim if ends_at is some(end) and end <= now { result is none }
+
+  opens = try @next_open(now)
+  if is_too_late(ends_at, opens) { none } else { opens }
+}
 
 // Writes a moment as in "day 1 21:00:05.250".
 pub fn stamp(now: Moment) -> Text {

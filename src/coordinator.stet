@@ -1,6 +1,6 @@
 // The coordinator hands out portions, takes back what wasn't sent, and checks uncertain sends with
 // the inboxes. All of its state is durable.
-import ./clock { OpenHours, is_too_late }
+import ./clock { OpenHours }
 import ./ledger { Ending, Ledger, Status }
 import ./protocol { Follower, Grant, Message, PortionId, Progress, Recipient, Report, Ticket }
 import ./protocol { Verdict, WorkerId, retry_time, send_time }
@@ -99,6 +99,11 @@ pub fn Coordinator.new(
   now: Moment,
   ends_at: Moment? = none,
 ) -> Coordinator {
+  claim result.ledger.cap == cap and result.ledger.statuses.size == hours.size
+  claim result.hours == hours and result.ends_at == ends_at
+  claim every status in result.ledger.statuses { status is :waiting | :missed }
+  claim every ticket: Ticket { not result.ledger.has_issued(ticket) }
+
   everyone = List.filled_by(hours.size, follower => Follower(follower))
   var coordinator = Coordinator {
     ledger: Ledger(hours.size, cap),
@@ -127,18 +132,12 @@ pub spec fn reported_ending(report: Report, ticket: Ticket) -> Ending? {
   }
 }
 
-// The first moment from `now` on at which this follower could get the announcement.
-fn Coordinator.next_chance(self, follower: Follower, now: Moment) -> Moment? {
-  opens = try @hours[follower].next_open(now)
-  if is_too_late(@ends_at, opens) { none } else { opens }
-}
-
 // Returns whether this was news.
 fn Coordinator.settle(edit self, ticket: Ticket, ending: Ending, now: Moment) -> Bool {
   if not @ledger.settle(ticket, ending) { return false }
   if ending == :unused {
     // Someone with no chance left goes straight back in line, where `skip_missed` finds them.
-    wakes = @next_chance(ticket.follower, now) else now
+    wakes = @hours[ticket.follower].next_chance(@ends_at, now) else now
     @sleepers.push(Sleeper { wakes, follower: ticket.follower }, wakes_before)
   }
 
@@ -227,17 +226,33 @@ fn Coordinator.wake_sleepers(edit self, now: Moment) {
   }
 }
 
+spec fn Coordinator.first_has_chance(self, now: Moment) -> Bool {
+  if not @ledger.is_finished() and @ready.peek() is some(first) {
+    @hours.get(first)?.next_chance(@ends_at, now) is not none
+  }
+}
+
 // Gives up on those at the front of the line who have no chance left. Those behind someone who has
 // one can be left until their turn, since they aren't what the campaign is waiting for.
 fn Coordinator.skip_missed(edit self, now: Moment) {
+  claim @ledger.only_gave_up(old @ledger) and @first_has_chance(now)
+
   if @ledger.is_finished() { return }
-  while @ready.peek() is some(follower) and @next_chance(follower, now) is none {
+  while @ready.peek() is some(follower) and @hours[follower].next_chance(@ends_at, now) is none {
+    invariant @ledger.only_gave_up(old @ledger)
+
     @ledger.give_up(follower)
     @ready.pop(is_listed_before)
   }
 }
 
+spec fn Coordinator.line_is_current(self, now: Moment) -> Bool {
+  @first_has_chance(now) and every sleeper in @sleepers.items() { sleeper.wakes > now }
+}
+
 fn Coordinator.update_line(edit self, now: Moment) {
+  claim @ledger.only_gave_up(old @ledger) and @line_is_current(now)
+
   @wake_sleepers(now)
   @skip_missed(now)
 }
@@ -253,8 +268,9 @@ fn Coordinator.watch_clock(edit self, now: Moment) {
 
 fn Coordinator.new_grant(edit self, worker: WorkerId, now: Moment) -> Grant {
   proved require @ledger.has_room(), not @ready.is_empty(), not @watchlist.leases.has(worker)
+  proved require @first_has_chance(now)
 
-  claim @ledger.only_lent(old @ledger) and is_backed(result, @ledger)
+  claim @ledger.only_lent(old @ledger) and is_backed(result, @ledger) and @ledger.held > 0
   claim result.recipients.size > 0 and passes_on(result, @hours)
 
   // Nobody who is ready is passed over for someone who was listed later.
@@ -267,6 +283,8 @@ fn Coordinator.new_grant(edit self, worker: WorkerId, now: Moment) -> Grant {
   var recipients = List<Recipient>()
   while recipients.size < @portion_size and @ledger.has_room() {
     invariant @ledger.only_lent(old @ledger)
+    invariant @ledger.held >= recipients.size
+    invariant recipients.size > 0 or identical(@ready, old @ready)
     invariant every ticket: Ticket {
       if @ledger.holds(ticket) and not (old @ledger).holds(ticket) {
         any recipient in recipients {
@@ -276,7 +294,7 @@ fn Coordinator.new_grant(edit self, worker: WorkerId, now: Moment) -> Grant {
     }
 
     follower = @ready.pop(is_listed_before) else break
-    if @next_chance(follower, now) is none {
+    if @hours[follower].next_chance(@ends_at, now) is none {
       @ledger.give_up(follower)
       continue
     }
@@ -294,7 +312,10 @@ fn Coordinator.new_grant(edit self, worker: WorkerId, now: Moment) -> Grant {
 }
 
 fn Coordinator.next_assignment(edit self, worker: WorkerId, now: Moment) -> Message {
+  proved require @line_is_current(now)
+
   claim @ledger.only_lent(old @ledger)
+  claim @ledger.is_finished() == (old @ledger).is_finished()
   claim result is :rest(_, _) or (result is :grant(grant) and is_backed(grant, @ledger))
   claim if result is :grant(grant) { grant.recipients.size > 0 and passes_on(grant, @hours) }
   claim if result is :rest(_, _) { not @has_work(now) }
