@@ -33,6 +33,9 @@ fn outcome_of(campaign: Campaign, simulation: Simulation, follower: Follower) ->
 
   claim result == true_outcome(simulation, follower)
 
+  // The totals leave nobody out.
+  claim has_row(campaign, result)
+
   proof the_final_account_is_true(simulation.cluster, follower)
   outcome = simulation.cluster.coordinator.ledger.outcome(follower)
   if outcome is :delivered | :opted_out { return outcome }

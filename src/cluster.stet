@@ -20,6 +20,7 @@ pub type Cluster {
   pub readonly messages_sent: Size = 0,
 }
   claim @inboxes.size > 0
+  claim every inbox in @inboxes { inbox.ends_at == @coordinator.ends_at }
   claim @world().tickets_are_safe()
   claim @world().workers_are_honest()
   claim @world().deliveries_were_offered()
@@ -31,6 +32,7 @@ pub type Cluster {
   claim every _, message in @in_flight { @world().is_true(message) }
   claim every method { @world().follows((old self).world()) }
   claim every method { identical(@coordinator.hours, old @coordinator.hours) }
+  claim every method { @coordinator.ends_at == old @coordinator.ends_at }
   claim every method {
     if (old @coordinator).ledger.is_finished() {
       identical(@coordinator.ledger, old @coordinator.ledger)
@@ -57,6 +59,8 @@ pub fn Cluster.new(
   claim result.coordinator.ledger.cap == cap
     and result.coordinator.ledger.statuses.size == hours.size
     and result.coordinator.hours == hours
+    and result.coordinator.ends_at == ends_at
+  claim result.coordinator.gave_up_rightly(now)
   claim every follower, own in hours {
     result.world().mailbox(follower) is some(mailbox) and mailbox.hours == own
   }
@@ -115,6 +119,8 @@ pub fn Cluster.step_worker(edit self, worker: WorkerId, now: Moment) -> MessageI
 }
 
 pub fn Cluster.step_coordinator(edit self, now: Moment) -> MessageId? {
+  claim if (old @coordinator).gave_up_rightly(now) { @coordinator.gave_up_rightly(now) }
+
   ticket = try @coordinator.step(now)
   @send(:check(ticket))
 }
@@ -134,6 +140,8 @@ pub fn Cluster.deliver(edit self, id: MessageId, now: Moment) -> MessageId? {
   claim every number, worker in @workers {
     receiver == :worker(number) or identical(worker, (old @workers)[number])
   }
+
+  claim if (old @coordinator).gave_up_rightly(now) { @coordinator.gave_up_rightly(now) }
 
   match @in_flight[id] {
     :report(report) => {

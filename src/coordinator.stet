@@ -1,6 +1,6 @@
 // The coordinator hands out portions, takes back what wasn't sent, and checks uncertain sends with
 // the inboxes. All of its state is durable.
-import ./clock { OpenHours }
+import ./clock { OpenHours, is_too_late }
 import ./ledger { Ending, Ledger, Status }
 import ./protocol { Follower, Grant, Message, PortionId, Progress, Recipient, Report, Ticket }
 import ./protocol { Verdict, WorkerId, retry_time, send_time }
@@ -87,6 +87,35 @@ pub spec fn passes_on(grant: Grant, hours: [OpenHours]) -> Bool {
   }
 }
 
+// Each follower who was given up on has no chance from `now` on. Without a deadline, that's because
+// they never had one.
+pub spec fn rightly_missed(
+  ledger: Ledger,
+  hours: [OpenHours],
+  ends_at: Moment?,
+  now: Moment,
+) -> Bool {
+  opaque
+
+  every follower, status in ledger.statuses {
+    if status is :missed {
+      follower < hours.size
+        and hours[follower].has_no_chance(ends_at, now)
+        and (ends_at is not none or not hours[follower].is_ever_open())
+    }
+  }
+}
+
+pub spec fn Coordinator.gave_up_rightly(self, now: Moment) -> Bool {
+  rightly_missed(@ledger, @hours, @ends_at, now)
+}
+
+pub proof fn a_lost_chance_stays_lost(coordinator: Coordinator, now: Moment, later: Moment) {
+  require coordinator.gave_up_rightly(now), now <= later
+
+  claim coordinator.gave_up_rightly(later)
+}
+
 fn is_listed_before(a: Follower, b: Follower) -> Bool { a < b }
 fn wakes_before(a: Sleeper, b: Sleeper) -> Bool { a.wakes < b.wakes }
 fn is_due_before(a: Reminder, b: Reminder) -> Bool { a.due < b.due }
@@ -102,6 +131,7 @@ pub fn Coordinator.new(
   claim result.ledger.cap == cap and result.ledger.statuses.size == hours.size
   claim result.hours == hours and result.ends_at == ends_at
   claim every status in result.ledger.statuses { status is :waiting | :missed }
+  claim result.gave_up_rightly(now)
   claim every ticket: Ticket { not result.ledger.has_issued(ticket) }
 
   everyone = List.filled_by(hours.size, follower => Follower(follower))
@@ -236,10 +266,12 @@ spec fn Coordinator.first_has_chance(self, now: Moment) -> Bool {
 // one can be left until their turn, since they aren't what the campaign is waiting for.
 fn Coordinator.skip_missed(edit self, now: Moment) {
   claim @ledger.only_gave_up(old @ledger) and @first_has_chance(now)
+  claim if (old self).gave_up_rightly(now) { @gave_up_rightly(now) }
 
   if @ledger.is_finished() { return }
   while @ready.peek() is some(follower) and @hours[follower].next_chance(@ends_at, now) is none {
     invariant @ledger.only_gave_up(old @ledger)
+    invariant if (old self).gave_up_rightly(now) { @gave_up_rightly(now) }
 
     @ledger.give_up(follower)
     @ready.pop(is_listed_before)
@@ -252,6 +284,7 @@ spec fn Coordinator.line_is_current(self, now: Moment) -> Bool {
 
 fn Coordinator.update_line(edit self, now: Moment) {
   claim @ledger.only_gave_up(old @ledger) and @line_is_current(now)
+  claim if (old self).gave_up_rightly(now) { @gave_up_rightly(now) }
 
   @wake_sleepers(now)
   @skip_missed(now)
@@ -272,6 +305,7 @@ fn Coordinator.new_grant(edit self, worker: WorkerId, now: Moment) -> Grant {
 
   claim @ledger.only_lent(old @ledger) and is_backed(result, @ledger) and @ledger.held > 0
   claim result.recipients.size > 0 and passes_on(result, @hours)
+  claim if (old self).gave_up_rightly(now) { @gave_up_rightly(now) }
 
   // Nobody who is ready is passed over for someone who was listed later.
   claim every recipient in result.recipients {
@@ -283,6 +317,7 @@ fn Coordinator.new_grant(edit self, worker: WorkerId, now: Moment) -> Grant {
   var recipients = List<Recipient>()
   while recipients.size < @portion_size and @ledger.has_room() {
     invariant @ledger.only_lent(old @ledger)
+    invariant if (old self).gave_up_rightly(now) { @gave_up_rightly(now) }
     invariant @ledger.held >= recipients.size
     invariant recipients.size > 0 or identical(@ready, old @ready)
     invariant every ticket: Ticket {
@@ -319,6 +354,8 @@ fn Coordinator.next_assignment(edit self, worker: WorkerId, now: Moment) -> Mess
   claim result is :rest(_, _) or (result is :grant(grant) and is_backed(grant, @ledger))
   claim if result is :grant(grant) { grant.recipients.size > 0 and passes_on(grant, @hours) }
   claim if result is :rest(_, _) { not @has_work(now) }
+  claim if (old self).gave_up_rightly(now) { @gave_up_rightly(now) }
+  claim if is_too_late(@ends_at, now) { @last_portion == old @last_portion }
 
   // A worker only rests for long if no share is out, and then only until the first sleeper wakes.
   claim if result is :rest(_, until) and until > now + poll_time {
@@ -346,6 +383,11 @@ pub fn Coordinator.on_report(edit self, report: Report, now: Moment) -> Message 
 
   claim if result is :grant(grant) { grant.recipients.size > 0 and passes_on(grant, @hours) }
 
+  claim if (old self).gave_up_rightly(now) { @gave_up_rightly(now) }
+
+  // From the deadline on, no new portion is granted.
+  claim if @ends_at is some(end) and end <= now { @last_portion == old @last_portion }
+
   handed_off = @tally.handed_off
   for follower, progress in report.progress {
     invariant @ledger.only_settled(old @ledger, ticket => reported_ending(report, ticket))
@@ -363,6 +405,7 @@ pub fn Coordinator.on_report(edit self, report: Report, now: Moment) -> Message 
 pub fn Coordinator.on_finding(edit self, ticket: Ticket, verdict: Verdict, now: Moment) {
   claim @ledger.follows(old @ledger, each => if each == ticket { ending_of(verdict) } else { none })
   claim not @ledger.holds(ticket)
+  claim if (old self).gave_up_rightly(now) { @gave_up_rightly(now) }
 
   _ = @settle(ticket, ending_of(verdict), now)
   @update_line(now)
@@ -380,6 +423,7 @@ pub fn Coordinator.due(self) -> Moment? {
 pub fn Coordinator.step(edit self, now: Moment) -> Ticket? {
   // Time alone never frees a share.
   claim @ledger.only_gave_up(old @ledger)
+  claim if (old self).gave_up_rightly(now) { @gave_up_rightly(now) }
 
   if now < try @due() { return none }
   chore = try @watchlist.take_chore()

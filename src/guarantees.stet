@@ -1,5 +1,6 @@
 // What a business can rely on. These hold in every state that a cluster can reach, whatever was
 // lost, repeated, delayed or crashed on the way. The followers' own rules are claims on `Mailbox`.
+import ./campaign { Campaign, Person }
 import ./clock { OpenHours, is_quiet }
 import ./cluster { Cluster }
 import ./protocol { Follower, Ticket }
@@ -49,6 +50,13 @@ pub proof fn the_final_account_is_true(cluster: Cluster, follower: Follower) {
   ledger_brackets_deliveries(cluster)
 }
 
+// The moment is open for this person, and before any deadline.
+pub spec fn is_allowed(campaign: Campaign, person: Person, moment: Moment) -> Bool {
+  not is_quiet(person.quiet, moment)
+    and (person.has_consented or OpenHours { sending: campaign.sending_hours }.is_open(moment))
+    and (if campaign.ends_at is some(end) { moment < end })
+}
+
 // This judges a run by the campaign itself, and not by what the nodes were told.
 pub proof fn a_run_honors_its_campaign(simulation: Simulation, follower: Follower) {
   spec campaign = simulation.campaign
@@ -56,13 +64,30 @@ pub proof fn a_run_honors_its_campaign(simulation: Simulation, follower: Followe
   claim deliveries(world) <= campaign.cap
   claim if world.mailbox(follower)?.delivery is some(delivery) {
     campaign.person(follower) is some(person)
-      and not is_quiet(person.quiet, delivery.at)
-      and (person.has_consented
-        or OpenHours { sending: campaign.sending_hours }.is_open(delivery.at))
+      and is_allowed(campaign, person, delivery.at)
       and (if person.opts_out_at is some(time) { delivery.at < time })
   }
 
   the_cap_is_never_exceeded(simulation.cluster)
+}
+
+// While the cap has room, only those who have opted out or have no chance left go without.
+pub proof fn nobody_is_left_out_needlessly(
+  simulation: Simulation,
+  follower: Follower,
+  moment: Moment,
+) {
+  require simulation.finished_at is some(end) and end <= moment
+  require follower < simulation.campaign.audience.size
+
+  spec campaign = simulation.campaign
+  spec world = simulation.cluster.world()
+  claim world.has_received(follower)
+    or deliveries(world) == campaign.cap
+    or (simulation.finished_at is some(end) and campaign.opts_out_by(follower, end))
+    or (campaign.person(follower) is some(person) and not is_allowed(campaign, person, moment))
+
+  the_final_account_is_true(simulation.cluster, follower)
 }
 
 // The mailboxes hold all that the ledger calls delivered, and at most its held tickets besides.

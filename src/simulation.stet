@@ -3,6 +3,7 @@ import random
 import ./agenda { Agenda, Event }
 import ./campaign { Campaign, Person }
 import ./cluster { Cluster, Layout, MessageId, Node }
+import ./coordinator { a_lost_chance_stays_lost }
 import ./network { Faults, Network, roll, time_between }
 import ./protocol { Follower, Message, WorkerId, send_time }
 
@@ -56,6 +57,9 @@ pub type Simulation {
       at >= @now and (if event is :opt_out(follower) { @campaign.opts_out_by(follower, at) })
     }
   }
+  // Whoever was given up on has no chance left, and had none left when the campaign ended.
+  claim @cluster.coordinator.gave_up_rightly(@now)
+  claim if @finished_at is some(end) { @cluster.coordinator.gave_up_rightly(end) }
   claim if @finished_at is some(end) {
     @cluster.coordinator.ledger.is_finished()
       and every follower, status in @cluster.coordinator.ledger.statuses {
@@ -97,9 +101,10 @@ pub spec fn Simulation.is_on_track(self) -> Bool {
   @alarms_are_set() and every at: Moment, event: Event { not @lacks(at, event) }
 }
 
-// The nodes have the campaign's own cap, and each follower's own hours.
+// The nodes have the campaign's own cap and deadline, and each follower's own hours.
 spec fn is_set_up_for(cluster: Cluster, campaign: Campaign) -> Bool {
   cluster.coordinator.ledger.cap == campaign.cap
+    and cluster.coordinator.ends_at == campaign.ends_at
     and cluster.coordinator.ledger.statuses.size == campaign.audience.size
     and cluster.coordinator.hours.size == campaign.audience.size
     and every follower: Follower {
@@ -338,6 +343,7 @@ pub fn Simulation.next(edit self) -> Happening? {
 
     prove if @machines[0].alarm is some(time) { @agenda.has(time, :worker_alarm(0)) }
     appointment = try @agenda.take_next()
+    proof a_lost_chance_stays_lost(@cluster.coordinator, @now, appointment.at)
     @now = appointment.at
     if @handle(appointment.event) is some(happening) { return happening }
   }
