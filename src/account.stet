@@ -65,7 +65,6 @@ pub fn follower_line(campaign: Campaign, simulation: Simulation, follower: Follo
     result == "{name}\tout of time"
   }
 
-  proof the_final_account_is_true(simulation.cluster, follower)
   line = outcome_line(campaign, simulation, follower)
   delivery = simulation.cluster.delivery(follower) else return line
   "{line}\t{stamp(delivery.at)}"

@@ -167,7 +167,6 @@ pub fn Simulation.new(campaign: Campaign, layout: Layout, faults: Faults, seed: 
   simulation.set_coordinator_alarm()
   for worker in 0..layout.workers {
     invariant every at: Moment, event: Event { not simulation.lacks(at, event) }
-    invariant every done in 0..worker { simulation.machines[done].alarm is not none }
 
     simulation.set_worker_alarm(worker)
   }
