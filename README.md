@@ -1,8 +1,8 @@
 # broadcast
 
 Simulates how workers send one announcement to a huge audience, over a network that loses, repeats
-and delays messages, while they slow down and crash. It honors opt-outs, quiet hours and a firm cap,
-and ends by accounting for every follower.
+and delays messages, while they slow down and crash. It honors opt-outs, quiet hours, sending hours,
+a deadline and a firm cap, and ends by accounting for every follower.
 
     stet build -o tmp/broadcast
     tmp/broadcast run examples/bakery.json --followers
@@ -14,6 +14,9 @@ third takes about two seconds and 300 MB. `run --help` lists the options for nod
 the same seed always gives the same run. The exit code is 1 for an invalid campaign, 2 for a bad
 option or a file that can't be read, and 3 if the output can't be written.
 
+For loading into another system, `run --outcomes` prints only each follower's name, a tab and their
+outcome. It can't be used with `--followers` or `--trace`.
+
 ## A campaign
 
     {
@@ -21,12 +24,31 @@ option or a file that can't be read, and 3 if the output can't be written.
       "cap": 2,
       "lists": {"regulars": ["민준", "서연"], "coupon_club": ["서연", "지우"]},
       "quiet_hours": {"서연": "20:00-07:00"},
-      "opt_outs": {"지우": 0}
+      "opt_outs": {"지우": 0},
+      "sending_hours": "08:00-21:00",
+      "night_consent": ["민준"],
+      "ends_at": "day 2 09:00"
     }
 
-The last two fields are optional. `opt_outs` says how many seconds after the start each person's inbox
-records their opt-out, so 0 is before anything is sent. Each follower ends up as `delivered`,
-`opted out` or `over the cap`.
+The fields after `lists` are optional.
+
+- `opt_outs` says how many seconds after the start each person's inbox records their opt-out, so 0 is
+  before anything is sent.
+- `sending_hours` are the daily hours in which inboxes accept the announcement. They don't bind the people
+  in `night_consent`. A moment is *open* for someone if it's outside their quiet hours, and the sending
+  hours allow it or don't bind them. A sleeper comes back at their next open moment.
+- `ends_at` is the deadline, on a day from 1 to 999, and has to be after the start, which is on day 1.
+  From then on no inbox accepts the announcement. Uncertain sends are still checked, so a campaign may
+  end after its deadline. It doesn't wait for that, or for anyone with no open moment before it.
+
+Each follower has the first of these outcomes that applies. The totals have rows for `unreachable` and
+`out of time` only if the campaign has `sending_hours` or `ends_at`.
+
+1. `delivered`.
+2. `opted out`, at or before the campaign's end.
+3. `unreachable`: no time of day is open for them.
+4. `over the cap`: the deliveries equal the cap.
+5. `out of time`.
 
 Names that are canonically equivalent in Unicode (equal in NFC), such as composed and decomposed Hangul,
 are one person. Any other difference, such as case, spacing or full-width letters, makes two people. The
@@ -52,6 +74,8 @@ src/cluster.stet joins the nodes, and src/simulation.stet drives them.
   simulated hours. Behind a million, the sleepers wake first, and one of them gets it.
 - **So does a run with `--loss` or `--outages` near 90.** Checks repeat every half second, so a
   follower takes nearly 2,000 messages, and 100,000 followers take about a minute to simulate.
+- **So does a large audience with very short sending hours.** Everyone who is left is set aside again
+  each day. With one minute a day, the million sample takes 41 simulated days, and about ten seconds.
 
 ## What's proved
 
@@ -62,43 +86,53 @@ return, so they don't rule out a panic or a run that goes on forever.
 messages and worker crashes. src/guarantees.stet states those about the cap, and src/safety.stet has
 the argument.
 
-- A mailbox accepts the announcement at most once, never in its quiet hours, and never after it has
-  recorded an opt-out. Otherwise it accepts any ticket that's newer than those it has canceled.
+- A mailbox accepts the announcement at most once, only at an open moment before any deadline, and never
+  after it has recorded an opt-out. Otherwise it accepts any ticket that's newer than those it has canceled.
 - The mailboxes never hold more announcements than the cap.
 - A send that has arrived, or still could, holds its share or is counted as delivered.
 - The coordinator forgets nobody. Each waiting follower is in line for a portion, or set aside until a
   given time. Each ticket that's out has a time limit, or a reminder to check it.
-- If the cap has room, and somebody is in line or their time has come, the coordinator answers a request
-  for work with a portion, unless the worker is handing back leftovers.
+- It only gives up on someone who has no open moment left before any deadline.
+- If the cap has room, and somebody is still in line or their time has come, the coordinator answers a
+  request for work with a portion, unless the worker is handing back leftovers. From the deadline on, it
+  grants no new portion.
 - No worker stops before the campaign has finished, and after that no outcome changes.
 
 **A run.** These hold for any campaign, options and seed. They begin at the decoded JSON
 (src/campaign.stet), and end at the text of each follower's line (src/account.stet).
 
 - The audience has everyone who is on a list, once, however their name is composed, and nobody else.
-  A decoded campaign is refused just when its quiet hours or its opt-outs name someone who is on no
-  list, or name one person twice.
-- Each person has the quiet hours and the opt-out that were written for any spelling of their name, and
-  no others. The nodes have those quiet hours, and the campaign's own cap.
-- By the simulation's clock, nobody gets it in those hours, or from their opt-out's time on.
+  A decoded campaign is refused just when a field names someone who is on no list, its quiet hours or
+  its opt-outs name one person twice, or its deadline isn't after its start.
+- Each person has the quiet hours, the night consent and the opt-out that were written for any spelling of
+  their name, and no others. The coordinator and the inboxes have their hours, and the campaign's own
+  deadline. The coordinator has its cap.
+- By the simulation's clock, nobody gets it in their quiet hours, outside the sending hours unless they
+  consented, from the deadline on, or from their opt-out's time on.
+- If the cap has room at the end, whoever went without had opted out by then, or has no open moment from
+  then until any deadline.
 - If a run ends, its campaign has finished, so there's an account to give.
-- A line says `delivered`, with the time, just when that follower's mailbox has it. Otherwise it says
-  `opted out` if their opt-out came at or before the campaign's end, and `over the cap` if it didn't. In
-  that last case, the mailboxes hold exactly as many as the cap.
-- The count behind each of those three totals is the number of followers with that outcome.
+- A line says `delivered`, with the time, just when that follower's mailbox has it. Otherwise it has the
+  first outcome above that applies, counting deliveries by the mailboxes. A line of `--outcomes` is the
+  same, without the time.
+- The count behind each outcome's total is the number of followers with that outcome. Without sending
+  hours or a deadline, nobody is `unreachable` or `out of time`.
 
 ## What's only tested
 
 - That a run does end, and how soon. So it's only tested that a worker gets its portion and works
   through it, that sleepers are set aside just until they wake, that leftovers move on, and that checks
-  are repeated until they're answered.
-- Decoding the JSON and its times of day, and passing on the command's options. Names, times and the
+  are repeated until they're answered. So is that workers stop at the deadline, and that a campaign ends
+  as soon as there's nobody to wait for.
+- Decoding the JSON and its days and times, and passing on the command's options. Names, times and the
   ranges of numbers are checked at run time, as they're read.
 - That each person is printed in their first spelling, and that mixed spellings change no output.
 - That shares go out in the order of the lists, and that workers set sleepers aside.
 - The simulated faults.
-- Printing each line once, the writing of times, the table of totals, and the trace.
+- Printing each line once, the writing of times, the table of totals, and the trace, with the reason that
+  it gives for a refusal.
 
 The tests audit the inboxes after generated campaigns and storms of faults, and compare the command's
 output with a plain model. test/large.py audits the printed lines and outcome totals of a million
 followers, of a stormy campaign in which many opt out only after its end, and of one in mixed spellings.
+It does the same with sending hours and a deadline, for a million followers and in a storm.
