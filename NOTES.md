@@ -1,8 +1,9 @@
 # Notes
 
 ## Open questions about the spec
-- Should someone with no open moment left count in `sleepers set aside`? A campaign doesn't wait for
-  them, so for now they're passed over without a share or a trip to a worker, and aren't counted.
+- Should a reserved sleeper's place be freed as soon as they opt out? The coordinator only learns of an
+  opt-out when a send or a check runs into it, so for now it waits for them, and may keep their place until
+  they wake. With a deadline, that can be too late for anybody else to use it.
 
 ## Rules that must always hold
 1. I get the announcement at most once, however many lists I'm on.
@@ -21,15 +22,21 @@
    `out of time`.
 10. Whatever the network does, I never get it at or after the deadline, nor outside the sending hours
     unless I consented.
+11. While the campaign is waiting for me, nobody else gets the place that's reserved for me.
 
 ## Other rules
 - The lists' own names are compared byte for byte. `list entries` counts every entry.
 - All times are the platform's local time. Quiet hours come every day, include their start and leave
   out their end. Hours that start and end at the same time are refused, as they could mean all or none.
-- When the cap is tight, shares go to waiting followers in the order that the lists first name them.
+- When the cap is tight, shares go to waiting followers in the order that the lists first name them, but
+  to those who are reserved before anybody else.
 - A share that isn't used, as for someone who has opted out, goes to somebody else.
-- A sleeper keeps no place under the cap, so a tight cap can fill before they wake.
-- Only workers set sleepers aside, so each sleeper takes a share for that round trip.
+- So does a reserved place, once its owner is found to have opted out or has no open moment left, as rule 6
+  requires. If the cap then fills, an owner whom the deadline shut out is `over the cap`.
+- A sleeper who isn't reserved keeps no place under the cap, so a tight cap can fill before they wake.
+- Only workers set sleepers aside, so each sleeper, reserved or not, takes a share for that round trip.
+- Settled by the owner: someone who is passed over for having no open moment left isn't counted in
+  `sleepers set aside`.
 - A campaign ends as soon as no share is out, and either its cap is full or nobody who is waiting has an
   open moment left before any deadline. That may be at its start, or after waiting for days.
 - A worker stops at the deadline. What it hasn't sent counts in `leftovers handed off`, and its unanswered
