@@ -334,7 +334,7 @@ fn Coordinator.new_grant(edit self, worker: WorkerId, now: Moment) -> Grant {
       continue
     }
 
-    @ledger.reserve(Ticket { worker, portion, follower })
+    @ledger.lend(Ticket { worker, portion, follower })
     recipients.push(Recipient { follower, hours: @hours[follower] })
   }
 

@@ -107,7 +107,7 @@ pub fn Ledger.holds(self, ticket: Ticket) -> Bool {
 }
 
 // Takes one unit of the cap for this ticket.
-pub fn Ledger.reserve(edit self, ticket: Ticket) {
+pub fn Ledger.lend(edit self, ticket: Ticket) {
   require @has_room(), @statuses.get(ticket.follower) == Status.waiting
   proved require @has_room(), @statuses.get(ticket.follower) == Status.waiting
 

@@ -2,7 +2,7 @@ import ./helpers { ticket }
 
 test "a held ticket takes room until it's known to be unused" {
   var ledger = Ledger(followers: 2, cap: 1)
-  ledger.reserve(ticket(1, 0))
+  ledger.lend(ticket(1, 0))
   expect not ledger.has_room() and not ledger.is_finished()
   expect ledger.settle(ticket(1, 0), each(:unused, :opted_out))
   expect ledger.has_room() and not ledger.is_finished()
@@ -10,18 +10,18 @@ test "a held ticket takes room until it's known to be unused" {
 
 test "news of an old ticket doesn't free the new one" {
   var ledger = Ledger(followers: 1, cap: 1)
-  ledger.reserve(ticket(1, 0))
+  ledger.lend(ticket(1, 0))
   expect ledger.settle(ticket(1, 0), :unused)
-  ledger.reserve(ticket(2, 0))
+  ledger.lend(ticket(2, 0))
   expect not ledger.settle(ticket(1, 0), :unused)
   expect ledger.holds(ticket(2, 0)) and not ledger.has_room()
 }
 
 test "a full cap finishes the campaign, with an outcome for everyone" {
   var ledger = Ledger(followers: 3, cap: 1)
-  ledger.reserve(ticket(1, 0))
+  ledger.lend(ticket(1, 0))
   expect ledger.settle(ticket(1, 0), :opted_out)
-  ledger.reserve(ticket(2, 1))
+  ledger.lend(ticket(2, 1))
   expect ledger.settle(ticket(2, 1), :delivered)
   expect ledger.is_finished()
   expect ledger.outcome(0) == :opted_out and ledger.outcome(1) == :delivered
@@ -35,7 +35,7 @@ test "someone who was given up on is over the cap if it fills, and otherwise out
   (cap, outcome) = each((1, Outcome.over_cap), (2, Outcome.out_of_time))
   var ledger = Ledger(followers: 2, cap: cap)
   ledger.give_up(0)
-  ledger.reserve(ticket(1, 1))
+  ledger.lend(ticket(1, 1))
   expect ledger.settle(ticket(1, 1), :delivered)
   expect ledger.is_finished() and ledger.outcome(0) == outcome
 }
