@@ -17,10 +17,15 @@ pub type Ledger {
   pub readonly waiting: Size,
   pub readonly held: Size = 0,
   pub readonly delivered: Size = 0,
+  pub readonly reserved: Set<Follower>,
+  pub readonly kept: Set<Follower>,  // A place under the cap is being kept for each of these.
   issued: ProofOnly<SpecSet<Ticket>> = proof_only(SpecSet<Ticket>()),
 }
-  // Deliveries and the shares that are out never add up to more than the cap.
-  claim @delivered + @held <= @cap
+  // Deliveries, the shares that are out and the kept places never add up to more than the cap.
+  claim @delivered + @held + @kept.size <= @cap
+  claim every follower: Follower {
+    @kept.has(follower) == (@reserved.has(follower) and @statuses.get(follower) == Status.waiting)
+  }
   claim @waiting == @statuses.count(status => status is :waiting)
   claim @held == @statuses.count(status => status is :held(_))
   claim @delivered == @statuses.count(status => status is :delivered)
@@ -96,22 +101,34 @@ pub spec fn Ledger.follows(self, before: Ledger, endings: fn(Ticket) -> Ending?)
     }
 }
 
-pub fn Ledger.new(followers: Size, cap: Size) -> Ledger {
-  Ledger { cap, statuses: List.filled(followers, Status.waiting), waiting: followers }
+pub fn Ledger.new(followers: Size, cap: Size, reserved: Set<Follower> = Set()) -> Ledger {
+  require reserved.size <= cap, reserved.all(follower => follower < followers)
+
+  Ledger {
+    cap,
+    statuses: List.filled(followers, Status.waiting),
+    waiting: followers,
+    reserved,
+    kept: reserved,
+  }
 }
 
-pub fn Ledger.has_room(self) -> Bool { @delivered + @held < @cap }
+// The cap has a place that isn't kept for anyone.
+pub fn Ledger.has_room(self) -> Bool { @delivered + @held + @kept.size < @cap }
+
+pub fn Ledger.has_room_for(self, follower: Follower) -> Bool { @has_room() or @kept.has(follower) }
 
 pub fn Ledger.holds(self, ticket: Ticket) -> Bool {
   @statuses.get(ticket.follower) == Status.held(ticket)
 }
 
-// Takes one unit of the cap for this ticket.
+// Takes one unit of the cap for this ticket: the follower's own place, if one is kept for them.
 pub fn Ledger.lend(edit self, ticket: Ticket) {
-  require @has_room(), @statuses.get(ticket.follower) == Status.waiting
-  proved require @has_room(), @statuses.get(ticket.follower) == Status.waiting
+  require @has_room_for(ticket.follower), @statuses.get(ticket.follower) == Status.waiting
+  proved require @has_room_for(ticket.follower), @statuses.get(ticket.follower) == Status.waiting
 
   @statuses[ticket.follower] = :held(ticket)
+  @kept.swap_remove(ticket.follower)
   @waiting -= 1
   @held += 1
   @issued = proof_only(@issued.with_key(ticket))
@@ -124,7 +141,10 @@ pub fn Ledger.settle(edit self, ticket: Ticket, ending: Ending) -> Bool {
   @held -= 1
   match ending {
     :delivered => @delivered += 1
-    :unused => @waiting += 1
+    :unused => {
+      @waiting += 1
+      if @reserved.has(ticket.follower) { @kept.add(ticket.follower) }
+    }
     :opted_out => {}
   }
 
@@ -135,6 +155,7 @@ pub fn Ledger.give_up(edit self, follower: Follower) {
   proved require @statuses.get(follower) == Status.waiting
 
   @statuses[follower] = :missed
+  @kept.swap_remove(follower)
   @waiting -= 1
 }
 

@@ -39,3 +39,30 @@ test "someone who was given up on is over the cap if it fills, and otherwise out
   expect ledger.settle(ticket(1, 1), :delivered)
   expect ledger.is_finished() and ledger.outcome(0) == outcome
 }
+
+test "a reserved place is kept from the start, and again when its ticket comes back unused" {
+  var ledger = Ledger(followers: 3, cap: 2, reserved: Set.of([2]))
+  ledger.lend(ticket(1, 0))
+  expect not ledger.has_room_for(1) and ledger.has_room_for(2)
+  ledger.lend(ticket(2, 2))
+  expect not ledger.has_room_for(1)
+  expect ledger.settle(ticket(2, 2), :unused)
+  expect not ledger.has_room_for(1) and ledger.has_room_for(2)
+}
+
+test "someone who is reserved takes their own place, and no other" {
+  var ledger = Ledger(followers: 2, cap: 2, reserved: Set.of([1]))
+  ledger.lend(ticket(1, 1))
+  expect ledger.has_room_for(0)
+  expect ledger.settle(ticket(1, 1), each(:delivered, :unused))
+  expect ledger.has_room_for(0)
+}
+
+test "a reserved place is freed if its owner has opted out, or is given up on" {
+  var ledger = Ledger(followers: 2, cap: 1, reserved: Set.of([1]))
+  ledger.lend(ticket(1, 1))
+  ending = each(Ending.opted_out, Ending.unused)
+  expect ledger.settle(ticket(1, 1), ending)
+  if ending == :unused { ledger.give_up(1) }
+  expect ledger.has_room_for(0) and not ledger.is_finished()
+}
