@@ -15,6 +15,12 @@ type Chore = expire(WorkerId, PortionId) | check(Ticket) | recheck(Ticket) | wat
 data Reminder { due: Moment, chore: Chore }
 data Sleeper { wakes: Moment, follower: Follower }
 
+// A position in line: the follower's number, less a head start if they're reserved. It's a single
+// number because the line is long and busy, and a wider item slows every campaign.
+data Turn { rank: Rank }
+type Rank = Int where -head_start <= it < head_start
+const head_start = (1 << 56) + 1  // More than any follower's number.
+
 // What the coordinator is waiting to hear about. It's a record of its own so that a lease can be
 // ended midway through a step, when the coordinator's claims don't hold.
 data Watchlist { leases: Map<WorkerId, Grant> = Map(), reminders: Heap<Reminder> = Heap() }
@@ -29,7 +35,7 @@ pub type Coordinator {
   pub readonly hours: List<OpenHours>,
   pub readonly ends_at: Moment?,
   portion_size: PortionSize,
-  ready: Heap<Follower>,
+  ready: Heap<Turn>,
   sleepers: Heap<Sleeper> = Heap(),
   watchlist: Watchlist = Watchlist {},
 }
@@ -41,7 +47,8 @@ pub type Coordinator {
   claim every _, grant in @watchlist.leases { passes_on(grant, @hours) }
   // Each waiting follower is either ready or asleep, once, and nobody else is.
   claim queues_match(@ledger, @ready.items(), @sleepers.items())
-  claim is_heap(@ready.items(), is_listed_before) and is_heap(@sleepers.items(), wakes_before)
+  claim every turn in @ready.items() { turn == turn_of(@ledger, turn.follower()) }
+  claim is_heap(@ready.items(), is_ahead) and is_heap(@sleepers.items(), wakes_before)
   // Each held ticket is in a lease, or has a reminder to check it.
   claim every ticket: Ticket {
     if @ledger.holds(ticket) {
@@ -69,9 +76,10 @@ spec fn Watchlist.is_leased(self, ticket: Ticket) -> Bool {
     and any recipient in grant.recipients { grant.ticket(recipient.follower) == ticket }
 }
 
-spec fn queues_match(ledger: Ledger, ready: [Follower], sleepers: [Sleeper]) -> Bool {
+spec fn queues_match(ledger: Ledger, ready: [Turn], sleepers: [Sleeper]) -> Bool {
   every follower: Follower {
-    ready.count_of(follower) + sleepers.count(sleeper => sleeper.follower == follower)
+    ready.count(turn => turn.follower() == follower)
+        + sleepers.count(sleeper => sleeper.follower == follower)
       == if ledger.statuses.get(follower) == Status.waiting { 1 } else { 0 }
   }
 }
@@ -116,7 +124,15 @@ pub proof fn a_lost_chance_stays_lost(coordinator: Coordinator, now: Moment, lat
   claim coordinator.gave_up_rightly(later)
 }
 
-fn is_listed_before(a: Follower, b: Follower) -> Bool { a < b }
+fn turn_of(ledger: Ledger, follower: Follower) -> Turn {
+  Turn { rank: if ledger.reserved.has(follower) { follower - head_start } else { follower } }
+}
+
+fn Turn.follower(self) -> Follower {
+  if @rank < 0 { @rank + head_start } else { @rank }
+}
+
+fn is_ahead(a: Turn, b: Turn) -> Bool { a.rank < b.rank }
 fn wakes_before(a: Sleeper, b: Sleeper) -> Bool { a.wakes < b.wakes }
 fn is_due_before(a: Reminder, b: Reminder) -> Bool { a.due < b.due }
 
@@ -127,6 +143,7 @@ pub fn Coordinator.new(
   portion_size: PortionSize,
   now: Moment,
   ends_at: Moment? = none,
+  reserved: Set<Follower> = Set(),
 ) -> Coordinator {
   claim result.ledger.cap == cap and result.ledger.statuses.size == hours.size
   claim result.hours == hours and result.ends_at == ends_at
@@ -134,13 +151,14 @@ pub fn Coordinator.new(
   claim result.gave_up_rightly(now)
   claim every ticket: Ticket { not result.ledger.has_issued(ticket) }
 
-  everyone = List.filled_by(hours.size, follower => Follower(follower))
+  ledger = Ledger(hours.size, cap, reserved)
+  everyone = List.filled_by(hours.size, follower => turn_of(ledger, Follower(follower)))
   var coordinator = Coordinator {
-    ledger: Ledger(hours.size, cap),
+    ledger,
     hours,
     ends_at,
     portion_size,
-    ready: Heap.of(everyone, is_listed_before),
+    ready: Heap.of(everyone, is_ahead),
   }
 
   coordinator.watch_clock(now)
@@ -241,24 +259,26 @@ fn Watchlist.end_lease(
   }
 }
 
-// The cap has room, and somebody is ready or due to wake.
+// The cap has room for somebody who is ready or due to wake.
 pub spec fn Coordinator.has_work(self, now: Moment) -> Bool {
-  @ledger.has_room()
-    and (@ready.size > 0 or any sleeper in @sleepers.items() { sleeper.wakes <= now })
+  (any turn in @ready.items() { @ledger.has_room_for(turn.follower()) })
+    or any sleeper in @sleepers.items() {
+      sleeper.wakes <= now and @ledger.has_room_for(sleeper.follower)
+    }
 }
 
 fn Coordinator.wake_sleepers(edit self, now: Moment) {
   claim every sleeper in @sleepers.items() { sleeper.wakes > now }
 
   while @sleepers.peek() is some(sleeper) and sleeper.wakes <= now {
-    @ready.push(sleeper.follower, is_listed_before)
+    @ready.push(turn_of(@ledger, sleeper.follower), is_ahead)
     @sleepers.pop(wakes_before)
   }
 }
 
 spec fn Coordinator.first_has_chance(self, now: Moment) -> Bool {
   if not @ledger.is_finished() and @ready.peek() is some(first) {
-    @hours.get(first)?.next_chance(@ends_at, now) is not none
+    @hours.get(first.follower())?.next_chance(@ends_at, now) is not none
   }
 }
 
@@ -269,12 +289,13 @@ fn Coordinator.skip_missed(edit self, now: Moment) {
   claim if (old self).gave_up_rightly(now) { @gave_up_rightly(now) }
 
   if @ledger.is_finished() { return }
-  while @ready.peek() is some(follower) and @hours[follower].next_chance(@ends_at, now) is none {
+  while @ready.peek()?.follower() is some(follower)
+      and @hours[follower].next_chance(@ends_at, now) is none {
     invariant @ledger.only_gave_up(old @ledger)
     invariant if (old self).gave_up_rightly(now) { @gave_up_rightly(now) }
 
     @ledger.give_up(follower)
-    @ready.pop(is_listed_before)
+    @ready.pop(is_ahead)
   }
 }
 
@@ -299,23 +320,35 @@ fn Coordinator.watch_clock(edit self, now: Moment) {
   }
 }
 
+// If there's no room for the first in line, there's none for anyone behind them.
+fn has_room_for_first(ledger: Ledger, ready: Heap<Turn>) -> Bool {
+  ready.peek() is some(first) and ledger.has_room_for(first.follower())
+}
+
 fn Coordinator.new_grant(edit self, worker: WorkerId, now: Moment) -> Grant {
-  proved require @ledger.has_room(), not @ready.is_empty(), not @watchlist.leases.has(worker)
+  proved require has_room_for_first(@ledger, @ready), not @watchlist.leases.has(worker)
   proved require @first_has_chance(now)
 
   claim @ledger.only_lent(old @ledger) and is_backed(result, @ledger) and @ledger.held > 0
   claim result.recipients.size > 0 and passes_on(result, @hours)
   claim if (old self).gave_up_rightly(now) { @gave_up_rightly(now) }
 
-  // Nobody who is ready is passed over for someone who was listed later.
+  // Those who are reserved go first. Otherwise, nobody who is ready is passed over for someone who
+  // was listed later.
   claim every recipient in result.recipients {
-    every follower in @ready.items() { recipient.follower <= follower }
+    every turn in @ready.items() {
+      if @ledger.reserved.has(recipient.follower) == @ledger.reserved.has(turn.follower()) {
+        recipient.follower <= turn.follower()
+      } else {
+        @ledger.reserved.has(recipient.follower)
+      }
+    }
   }
 
   @last_portion += 1
   portion = @last_portion
   var recipients = List<Recipient>()
-  while recipients.size < @portion_size and @ledger.has_room() {
+  while recipients.size < @portion_size and has_room_for_first(@ledger, @ready) {
     invariant @ledger.only_lent(old @ledger)
     invariant if (old self).gave_up_rightly(now) { @gave_up_rightly(now) }
     invariant @ledger.held >= recipients.size
@@ -328,7 +361,7 @@ fn Coordinator.new_grant(edit self, worker: WorkerId, now: Moment) -> Grant {
       }
     }
 
-    follower = @ready.pop(is_listed_before) else break
+    follower = @ready.pop(is_ahead)?.follower() else break
     if @hours[follower].next_chance(@ends_at, now) is none {
       @ledger.give_up(follower)
       continue
@@ -364,7 +397,7 @@ fn Coordinator.next_assignment(edit self, worker: WorkerId, now: Moment) -> Mess
 
   // A worker that still has a lease hasn't heard of it.
   if @watchlist.leases.get(worker) is some(grant) { return :grant(grant) }
-  if @ledger.has_room() and not @ready.is_empty() { return :grant(@new_grant(worker, now)) }
+  if has_room_for_first(@ledger, @ready) { return :grant(@new_grant(worker, now)) }
   if @ledger.held == 0 and @sleepers.peek() is some(first) { return :rest(worker, first.wakes) }
   :rest(worker, now + poll_time)
 }

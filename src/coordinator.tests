@@ -187,3 +187,50 @@ test "a campaign ends as the last chance passes, even if no worker is heard from
   expect coordinator.checks(at("12:02")) == [] and coordinator.ledger.is_finished()
   expect coordinator.due() is none
 }
+
+test "those who are reserved are first in line, in list order among themselves" {
+  var coordinator = Coordinator(List.filled(6, any_time), 5, 2, noon, reserved: Set.of([5, 2, 4]))
+  expect granted(coordinator.hear(0)) == [2, 4]
+  expect granted(coordinator.hear(1)) == [5, 0]
+
+  // They're still first when they come back as leftovers.
+  _ = coordinator.hear(1, 2, [(5, :unsent), (0, :unsent)])
+  expect granted(coordinator.hear(2)) == [5, 0]
+  expect granted(coordinator.hear(3)) == [1]
+}
+
+// The cap's one place is reserved for follower 1, who has been set aside until 13:00.
+fn keeping_a_place() -> Coordinator {
+  var coordinator =
+    Coordinator([any_time, sending("13:00-14:00")], 1, 2, noon, at("18:00"), reserved: Set.of([1]))
+  expect granted(coordinator.hear(0)) == [1]
+  expect coordinator.hear(0, 1, [(1, :set_aside)]) == :rest(0, at("13:00"))
+  coordinator
+}
+
+test "a reserved sleeper gets their place on waking, and it moves on if they have opted out" {
+  var coordinator = keeping_a_place()
+  expect granted(coordinator.hear(0, 1, now: at("13:00"))) == [1]
+  expect granted(coordinator.hear(0, 2, [(1, :answered(:opted_out))], at("13:00"))) == [0]
+}
+
+test "a reserved place moves on just as its owner's last chance passes" {
+  var coordinator = keeping_a_place()
+  (now, expected) = each((at("14:00") - 1us, [1]), (at("14:00"), [0]))
+  expect granted(coordinator.hear(0, 1, now: now)) == expected
+}
+
+test "a reserved place is kept through a crash, and the check that follows" {
+  var coordinator = Coordinator([any_time, quiet("12:01-13:00")], 1, 2, noon, reserved: Set.of([1]))
+  expect granted(coordinator.hear(0)) == [1]
+  later = noon + 1m
+  expect coordinator.checks(later) == [1]
+  coordinator.on_finding(ticket(1, 1), :closed, later)
+  expect coordinator.hear(1, now: later) == :rest(1, at("13:00"))
+}
+
+test "no place is kept for someone who has no open moment before the deadline" {
+  hours = [any_time, any_time, each(no_time, quiet("11:00-13:00"))]
+  var coordinator = Coordinator(hours, 2, 2, noon, at("13:00"), reserved: Set.of([1, 2]))
+  expect granted(coordinator.hear(0)) == [1, 0]
+}
