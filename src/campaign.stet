@@ -20,6 +20,7 @@ pub data Form {
   sending_hours: DailyHours? = none,
   night_consent: List<Text>? = none,
   ends_at: Deadline? = none,
+  reserved: List<Text>? = none,
 }
 
 pub Form is Json { null_is_none = false }
@@ -39,6 +40,7 @@ pub data Campaign {
   listings: Size,  // The lists' total length.
   sending_hours: DailyHours? = none,
   ends_at: Moment? = none,
+  reserved: Set<Follower> = Set(),
 }
 
 fn Campaign.spelling(self, key: Str) -> Str { @spellings.get(key) else key }
@@ -71,6 +73,7 @@ pub type BadSetting =
   | not_listed(field: Text, name: Text)
   | named_twice(field: Text, name: Text)
   | ends_too_soon
+  | too_many_reserved(people: Size, cap: Size)
 
 pub BadSetting is Shown {
   fn text(self) -> Text {
@@ -80,6 +83,8 @@ pub BadSetting is Shown {
         "{field} names {json.quote(name)} twice, in different Unicode spellings"
       }
       :ends_too_soon => "ends_at must be after starts_at, which is on day 1"
+      :too_many_reserved(people, cap) =>
+        "reserved names more people ({people}) than the cap ({cap})"
     }
   }
 }
@@ -150,6 +155,18 @@ fn record_consent(edit audience: Map<Text, Person>, names: [Text]) {
       audience.get(unicode.nfc(name)) else fail BadSetting.not_listed("night_consent", name)
     person.has_consented = true
   }
+}
+
+fn find_reserved(audience: Map<Text, Person>, names: [Text], cap: Size) -> Set<Follower> {
+  var followers = Set<Follower>()
+  for name in names {
+    follower =
+      audience.position(unicode.nfc(name)) else fail BadSetting.not_listed("reserved", name)
+    followers.add(Follower(follower))
+  }
+
+  if followers.size > cap { fail BadSetting.too_many_reserved(followers.size, cap) }
+  followers
 }
 
 pub fn Campaign.of(form: Form) -> Campaign {
@@ -268,6 +285,10 @@ pub fn Campaign.of(form: Form) -> Campaign {
   }
 
   if form.night_consent is some(names) { record_consent(edit campaign.audience, names) }
+  if form.reserved is some(names) {
+    campaign.reserved = find_reserved(campaign.audience, names, form.cap)
+  }
+
   campaign
 }
 

@@ -55,6 +55,7 @@ pub fn Cluster.new(
   layout: Layout,
   now: Moment,
   ends_at: Moment? = none,
+  reserved: Set<Follower> = Set(),
 ) -> Cluster {
   claim result.coordinator.ledger.cap == cap
     and result.coordinator.ledger.statuses.size == hours.size
@@ -75,7 +76,7 @@ pub fn Cluster.new(
   }
 
   Cluster {
-    coordinator: Coordinator(hours, cap, layout.portion_size, now, ends_at),
+    coordinator: Coordinator(hours, cap, layout.portion_size, now, ends_at, reserved),
     workers: List.filled_by(layout.workers, id => Worker(id, now)),
     inboxes,
   }

@@ -700,3 +700,116 @@ test "the trace gives the first reason that an offer's timing is wrong" with sce
     expect refusals.size > 0 and refusals.all(line => line.ends_with("): refused {reason}"))
   })
 }
+
+test "a place is kept for a reserved sleeper, however often and however they're spelled"
+    with scenarios {
+  seoyeon = "\u{c11c}\u{c5f0}"
+  seoyeon_decomposed = "\u{1109}\u{1165}\u{110b}\u{1167}\u{11ab}"
+  campaign = """
+    \{
+      "starts_at": "22:00", "cap": 2, "lists": \{"a": ["민준", "지우", "{seoyeon}"]},
+      "quiet_hours": \{"{seoyeon}": "21:00-07:00"},
+      "reserved": ["{seoyeon_decomposed}", "{seoyeon}", "{seoyeon}"]
+    }
+    """
+  with_tool(() => {
+    expect outcomes_of(campaign) == "민준\tdelivered\n지우\tover the cap\n{seoyeon}\tdelivered\n"
+    lines = account_of(campaign, " {no_faults}").lines
+    expect lines[0].contains("day 1 22:00:00") and lines[2].contains("day 2 07:00:00")
+  })
+}
+
+test "the whole cap can be reserved, in any order, on a faulty network" with scenarios {
+  campaign = """
+    \{
+      "starts_at": "12:00", "cap": 2, "lists": \{"x": ["a", "b", "c"], "y": ["c", "d"]},
+      "quiet_hours": \{"c": "11:00-14:00"}, "reserved": ["d", "c"]
+    }
+    """
+  options = "--seed 7 --workers 2 --portion 2 --loss 30 --duplicates 30 --delays 30 --crashes 40"
+  expected = "a\tover the cap\nb\tover the cap\nc\tdelivered\nd\tdelivered\n"
+  traced = "run - --trace {options}"
+  with_tool(() => {
+    expect outcomes_of(campaign, options) == expected
+    expect run_command(traced, input: campaign.replace(`["d", "c"]`, `["c", "d"]`))
+      == run_command(traced, input: campaign)
+  })
+}
+
+test "the places that aren't reserved go to others who are awake and willing" with scenarios {
+  campaign = """
+    \{
+      "starts_at": "22:00", "cap": 3, "lists": \{"x": ["a", "b", "c", "d", "e", "f"]},
+      "quiet_hours": \{"b": "21:00-06:00", "f": "21:00-07:00"},
+      "opt_outs": \{"a": 0}, "reserved": ["f"]
+    }
+    """
+  expected =
+    "a\topted out\nb\tover the cap\nc\tdelivered\nd\tdelivered\ne\tover the cap\nf\tdelivered\n"
+  with_tool(() => { expect outcomes_of(campaign) == expected })
+}
+
+test "a reserved place is kept until the sending hours begin" with scenarios {
+  campaign = """
+    \{
+      "starts_at": "22:00", "ends_at": "day 2 09:00", "cap": 2,
+      "lists": \{"x": ["a", "b", "c", "d"]},
+      "sending_hours": "08:00-21:00", "night_consent": ["b", "c"], "reserved": ["d"]
+    }
+    """
+  expected = "a\tover the cap\nb\tdelivered\nc\tover the cap\nd\tdelivered\n"
+  with_tool(() => { expect outcomes_of(campaign) == expected })
+}
+
+test "a reserved place that its owner can't use goes to somebody else" with scenarios {
+  (field, outcome) = each(
+    (`"opt_outs": {"b": 60}`, "opted out"),
+    (`"sending_hours": "21:00-07:00"`, "unreachable"),
+    (`"ends_at": "day 2 07:00"`, "over the cap"),
+  )
+  campaign = """
+    \{
+      "starts_at": "22:00", "cap": 1, "lists": \{"x": ["a", "b"]},
+      "quiet_hours": \{"b": "21:00-07:00"}, "reserved": ["b"], {field}
+    }
+    """
+  with_tool(() => {
+    expect outcomes_of(campaign) == "a\tdelivered\nb\t{outcome}\n"
+  })
+}
+
+test "reserving nobody changes nothing" with scenarios {
+  plain = """
+    \{
+      "starts_at": "22:00", "cap": 1, "lists": \{"x": ["a", "b"]},
+      "quiet_hours": \{"a": "21:00-07:00"}
+    }
+    """
+  campaign = plain.trim_suffix("}") + `, "reserved": []}`
+  command = "run - --followers --trace"
+  with_tool(() => {
+    expect outcomes_of(campaign) == "a\tover the cap\nb\tdelivered\n"
+    expect run_command(command, input: campaign) == run_command(command, input: plain)
+  })
+}
+
+test "reserving too many people, or someone on no list, exits with 1" with scenarios {
+  (value, message) = each(
+    (`["a", "b"]`, "reserved names more people (2) than the cap (1)"),
+    (`["z"]`, `reserved names "z", who isn't on any list`),
+  )
+  campaign =
+    `{"starts_at": "12:00", "cap": 1, "lists": {"x": ["a", "b"]}, "reserved": ` + value + "}"
+  with_tool(() => {
+    expect run_command("run -", input: campaign)
+      == CommandResult { exit_code: 1, stderr: "broadcast: invalid campaign: {message}\n" }
+  })
+}
+
+test "a malformed list of reserved people exits with 1, and names its field" with scenarios {
+  value = each(`"a"`, "null", `["a", 1]`, `[null]`, `{"a": true}`)
+  with_tool(() => {
+    outcome = run_command("run -", input: noon_campaign(", \"reserved\": {value}"))
+    expect outcome.exit_code == 1 and outcome.stdout == "" and outcome.stderr.contains("reserved")
+  })
+}

@@ -154,6 +154,7 @@ pub fn Simulation.new(campaign: Campaign, layout: Layout, faults: Faults, seed: 
       layout,
       now,
       campaign.ends_at,
+      campaign.reserved,
     ),
     now,
     faults,
