@@ -813,3 +813,45 @@ test "a malformed list of reserved people exits with 1, and names its field" wit
     expect outcome.exit_code == 1 and outcome.stdout == "" and outcome.stderr.contains("reserved")
   })
 }
+
+type Guests = List<(Role, Bool)> where it.size <= 16
+type Spare = Int where 0 <= it <= 4
+
+test "reserved places and the other places go where a plain model says" (
+  guests: Guests,
+  spare_places: Spare,
+  seed: u32,
+) with scenarios {
+  var reserved = List<Text>()
+  for number, (_, is_reserved) in guests {
+    if is_reserved { reserved.push("손님{number}") }
+  }
+
+  roles = guests.map(((role, _)) => role)
+  cap = reserved.size + spare_places
+  campaign = campaign_text(roles, cap).trim_suffix("}") + ", \"reserved\": {json.encode(reserved)}}"
+  faults = "--loss 20 --duplicates 20 --delays 10 --slowdowns 30 --crashes 30"
+  command = "run - --followers --workers 3 --portion 2 --seed {seed} {faults}"
+  with_tool(() => {
+    output = run_command(command, input: campaign).stdout
+    lines = output.lines()
+
+    // Tonight the others have the spare places, and those of the reserved who are already gone.
+    var places = spare_places + guests.count(guest => guest == (:gone, true)), willing = 0
+    for number, (role, is_reserved) in guests {
+      line = lines[number]
+      if is_reserved {
+        expect line.starts_with("손님{number}\t{role.if_reached}")
+      } else {
+        gets_it_tonight = places > 0 and role.if_reached.contains("day 1")
+        expect line.contains("day 1") == gets_it_tonight
+        if gets_it_tonight { places -= 1 } else if role == :leaving { continue }
+      }
+
+      if role.if_reached.starts_with("delivered") { willing += 1 }
+    }
+
+    // In the morning, no place is wasted while somebody would still accept it.
+    expect printed_total(output, "delivered") == min(willing, cap)
+  })
+}

@@ -75,6 +75,11 @@ fn Terms.leaves_a_chance(self, subject: Subject, now: Moment) -> Bool {
   false
 }
 
+fn Terms.could_still_reach(self, subject: Subject, now: Moment) -> Bool {
+  if subject.opts_out_at() is some(time) and time <= now { return false }
+  @leaves_a_chance(subject, now)
+}
+
 fn campaign_of(subjects: [Subject], cap: Size, terms: Terms = Terms {}) -> Campaign {
   var audience = Map<Text, Person>()
   for number, subject in subjects {
@@ -104,8 +109,10 @@ fn run_and_audit(
   faults: Faults,
   seed: u64,
   terms: Terms = Terms {},
+  reserved: Set<Follower> = Set(),
 ) -> Simulation {
-  var simulation = Simulation(campaign_of(subjects, cap, terms), layout, faults, seed)
+  campaign = Campaign { ..campaign_of(subjects, cap, terms), reserved }
+  var simulation = Simulation(campaign, layout, faults, seed)
   var arrivals = Map<Follower, Moment>()
   var portions = 0, held = 0, last_held_at = start
   while simulation.next() is some(happening) {
@@ -121,7 +128,10 @@ fn run_and_audit(
     :received(:offer(ticket)) = happening else continue
     delivery = simulation.cluster.delivery(ticket.follower) else continue
     expect delivery.at == arrivals.get_or_insert(ticket.follower, simulation.now)
-    expect arrivals.size <= cap
+    owed = reserved.count(
+      each => not arrivals.has(each) and terms.could_still_reach(subjects[each], simulation.now)
+    )
+    expect arrivals.size + owed <= cap
   }
 
   finished_at = simulation.finished_at else panic("the campaign never finished")
@@ -278,4 +288,31 @@ test "a crowd in a storm keeps to each kind of sending hours and deadline" {
   for seed in 0..3 {
     _ = run_and_audit(crowd(300), 255, small, storm, u64(seed), terms)
   }
+}
+
+type Spare = Int where 0 <= it <= 4
+
+test "any campaign keeps a place for each reserved person whom it could still reach" (
+  people: List<(Subject, Bool)>,
+  spare_places: Spare,
+  terms: Terms,
+  sizes: (Few, Few, Several),
+  is_stormy: Bool,
+  seed: u64,
+) {
+  var reserved = Set<Follower>()
+  for follower, (_, is_reserved) in people {
+    if is_reserved { reserved.add(follower) }
+  }
+
+  subjects = people.map(((subject, _)) => subject)
+  layout = Layout { workers: sizes.0, inboxes: sizes.1, portion_size: sizes.2 }
+  faults = if is_stormy { storm } else { Faults {} }
+  _ = run_and_audit(subjects, reserved.size + spare_places, layout, faults, seed, terms, reserved)
+}
+
+test "a crowd in a storm can't take the places of those who are listed last" {
+  terms = Terms { shift: each(Shift.all), cutoff: each(Cutoff.all) }
+  reserved = Set.of(List.filled_by(15, number => Follower(85 + number)))
+  _ = run_and_audit(crowd(100), each(15, 30), small, storm, 1, terms, reserved)
 }
