@@ -69,6 +69,7 @@ def run_and_audit(source, followers, *options, fills_cap=True):
 
     opt_outs = {name: start + 1000 * after for name, after in campaign["opt_outs"].items()}
     consented = set(campaign.get("night_consent", ()))
+    reserved = set(campaign.get("reserved", ()))
     deadline = moment(campaign["ends_at"]) if "ends_at" in campaign else math.inf
     is_timed = "sending_hours" in campaign or "ends_at" in campaign
     counts = dict.fromkeys(TIMED_OUTCOMES if is_timed else OUTCOMES, 0)
@@ -83,7 +84,7 @@ def run_and_audit(source, followers, *options, fills_cap=True):
             chance = next_open(quiet, sending, end)
             reason = "over the cap" if fills_cap else "out of time"
             assert outcome == ("unreachable" if chance == math.inf else reason), name
-            assert fills_cap or chance >= deadline, name
+            assert (fills_cap and name not in reserved) or chance >= deadline, name
         if outcome == "delivered":
             arrival = moment(stamp[0])
             assert start <= arrival <= end, name
@@ -112,6 +113,11 @@ assert list(campaign) == ["starts_at", "cap", "lists", "quiet_hours", "opt_outs"
 campaign["night_consent"] = campaign["lists"]["coupon_club"]
 campaign.update(sending_hours="09:00-16:00", ends_at="day 2 09:10")
 run_and_audit(json.dumps(campaign).encode(), 1_000_000, fills_cap=False)
+
+# A tenth are reserved. They're listed last, and those who are awake could fill the cap without them.
+campaign = json.loads(million)
+campaign.update(cap=300_000, reserved=campaign["lists"]["newcomers"][-100_000:])
+run_and_audit(json.dumps(campaign).encode(), 1_000_000)
 
 # In a storm, sending for three minutes a day takes days, and a deadline finds many sends uncertain.
 campaign = json.loads(program("sample", "20000", "--seed", "4"))
