@@ -157,9 +157,37 @@ fn record_consent(edit audience: Map<Text, Person>, names: [Text]) {
   }
 }
 
+spec fn Form.reservations(self) -> [Text] { @reserved else [] }
+
+spec fn is_named(key: Str, names: [Text]) -> Bool {
+  any name in names { unicode.nfc(name) == key }
+}
+
+// Each person counts once, however often and in whatever spellings they're named.
+spec fn count_people(names: [Text]) -> Int {
+  last = names.last() else return 0
+  earlier = names[..names.size - 1]
+  count_people(earlier) + if is_named(unicode.nfc(last), earlier) { 0 } else { 1 }
+}
+
+// The set has just the followers with these names.
+spec fn has_just(followers: Set<Follower>, audience: Map<Text, Person>, names: [Text]) -> Bool {
+  every follower: Follower {
+    followers.has(follower)
+      == (follower < audience.size and is_named(audience.key_at(follower), names))
+  }
+}
+
 fn find_reserved(audience: Map<Text, Person>, names: [Text], cap: Size) -> Set<Follower> {
+  claim succeeds
+    == (count_people(names) <= cap and every name in names { audience.has(unicode.nfc(name)) })
+  claim if succeeds { has_just(result, audience, names) }
+
   var followers = Set<Follower>()
-  for name in names {
+  for at, name in names {
+    invariant has_just(followers, audience, names[..at])
+    invariant followers.size == count_people(names[..at])
+
     follower =
       audience.position(unicode.nfc(name)) else fail BadSetting.not_listed("reserved", name)
     followers.add(Follower(follower))
@@ -171,11 +199,13 @@ fn find_reserved(audience: Map<Text, Person>, names: [Text], cap: Size) -> Set<F
 
 pub fn Campaign.of(form: Form) -> Campaign {
   // It's refused just when a field names someone who is on no list, or gives one person two values,
-  // or the deadline isn't after the start.
+  // or more people are reserved than the cap, or the deadline isn't after the start.
   claim succeeds
     == (form.can_apply(form.quiet_hours)
       and form.can_apply(form.opt_outs)
       and every name in form.consents() { form.has_listed(unicode.nfc(name)) }
+      and every name in form.reservations() { form.has_listed(unicode.nfc(name)) }
+      and count_people(form.reservations()) <= form.cap
       and (if form.ends_at is some(end) { end.day > 1 or end.time.minute > form.starts_at.minute }))
 
   // The audience has everyone who is on a list, once, and nobody else.
@@ -209,6 +239,10 @@ pub fn Campaign.of(form: Form) -> Campaign {
     every key, person in result.audience {
       person.has_consented == any name in form.consents() { unicode.nfc(name) == key }
     }
+  }
+
+  claim if succeeds {
+    has_just(result.reserved, result.audience, form.reservations())
   }
 
   claim if succeeds {
