@@ -32,6 +32,9 @@ pub type Cluster {
   claim every _, message in @in_flight { @world().is_true(message) }
   claim every method { @world().follows((old self).world()) }
   claim every method { identical(@coordinator.hours, old @coordinator.hours) }
+  claim every method {
+    identical(@coordinator.ledger.reserved, old @coordinator.ledger.reserved)
+  }
   claim every method { @coordinator.ends_at == old @coordinator.ends_at }
   claim every method {
     if (old @coordinator).ledger.is_finished() {
@@ -61,6 +64,7 @@ pub fn Cluster.new(
     and result.coordinator.ledger.statuses.size == hours.size
     and result.coordinator.hours == hours
     and result.coordinator.ends_at == ends_at
+    and identical(result.coordinator.ledger.reserved, reserved)
   claim result.coordinator.gave_up_rightly(now)
   claim every follower, own in hours {
     result.world().mailbox(follower) is some(mailbox) and mailbox.hours == own

@@ -62,6 +62,7 @@ pub type Coordinator {
     @watchlist.has_chore(:expire(worker, grant.portion))
   }
   claim is_heap(@watchlist.reminders.items(), is_due_before)
+  claim every method { identical(@ledger.reserved, old @ledger.reserved) }
   // A finished campaign's account never changes.
   claim every method {
     if (old @ledger).is_finished() { identical(@ledger, old @ledger) }
@@ -147,6 +148,7 @@ pub fn Coordinator.new(
 ) -> Coordinator {
   claim result.ledger.cap == cap and result.ledger.statuses.size == hours.size
   claim result.hours == hours and result.ends_at == ends_at
+  claim identical(result.ledger.reserved, reserved)
   claim every status in result.ledger.statuses { status is :waiting | :missed }
   claim result.gave_up_rightly(now)
   claim every ticket: Ticket { not result.ledger.has_issued(ticket) }

@@ -90,6 +90,41 @@ pub proof fn nobody_is_left_out_needlessly(
   the_final_account_is_true(simulation.cluster, follower)
 }
 
+// The follower has the announcement, or is reserved and is still being waited for.
+pub spec fn has_place(world: World, follower: Follower) -> Bool {
+  world.has_received(follower)
+    or (world.ledger.reserved.has(follower)
+      and world.ledger.statuses.get(follower) is some(:waiting | :held(_)))
+}
+
+// Whoever else has got it, the cap still has room for all the reserved who are being waited for.
+pub proof fn nobody_takes_a_reserved_place(cluster: Cluster) {
+  spec world = cluster.world()
+  claim range_list(0, world.ledger.statuses.size)
+      .count(follower => has_place(world, Follower(follower)))
+    <= world.ledger.cap
+
+  places_up_to(world, world.ledger.statuses.size)
+}
+
+// However tight the cap, someone who is reserved only goes without if they have opted out or have
+// no chance left.
+pub proof fn a_reservation_is_honored(simulation: Simulation, follower: Follower, moment: Moment) {
+  require simulation.campaign.reserved.has(follower)
+  require simulation.campaign.person(follower) is some(person)
+    and is_allowed(simulation.campaign, person, moment)
+
+  spec campaign = simulation.campaign
+  spec world = simulation.cluster.world()
+  claim if simulation.now <= moment and not campaign.opts_out_by(follower, simulation.now) {
+    has_place(world, follower)
+  }
+
+  claim if simulation.finished_at is some(end) and end <= moment {
+    world.has_received(follower) or campaign.opts_out_by(follower, end)
+  }
+}
+
 // The mailboxes hold all that the ledger calls delivered, and at most its held tickets besides.
 pub proof fn ledger_brackets_deliveries(cluster: Cluster) {
   spec ledger = cluster.coordinator.ledger
@@ -115,4 +150,30 @@ proof fn brackets_up_to(world: World, end: Int) {
     <= delivered + held
 
   if end > 0 { brackets_up_to(world, end - 1) }
+}
+
+// Each place is counted in the ledger, as a delivery, a held ticket or a kept place.
+proof fn places_up_to(world: World, end: Int) {
+  require 0 <= end <= world.ledger.statuses.size
+  require every follower, status in world.ledger.statuses {
+    if world.has_received(follower) { status is :delivered | :held(_) }
+  }
+
+  spec delivered = world.ledger.statuses[..end].count(status => status is :delivered)
+  spec held = world.ledger.statuses[..end].count(status => status is :held(_))
+  spec kept = world.ledger.kept.keys()
+  claim range_list(0, end).count(follower => has_place(world, Follower(follower)))
+    <= delivered + held + kept.count(follower => follower < end)
+
+  if end > 0 {
+    places_up_to(world, end - 1)
+    count_one_further(kept, end)
+  }
+}
+
+proof fn count_one_further(followers: [Follower], end: Int) {
+  claim followers.count(each => each < end)
+    >= followers.count(each => each < end - 1) + Int(any each in followers { each == end - 1 })
+
+  if followers.size > 0 { count_one_further(followers[..followers.size - 1], end) }
 }

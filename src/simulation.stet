@@ -101,9 +101,11 @@ pub spec fn Simulation.is_on_track(self) -> Bool {
   @alarms_are_set() and every at: Moment, event: Event { not @lacks(at, event) }
 }
 
-// The nodes have the campaign's own cap and deadline, and each follower's own hours.
+// The nodes have the campaign's own cap, reserved places and deadline, and each follower's own
+// hours.
 spec fn is_set_up_for(cluster: Cluster, campaign: Campaign) -> Bool {
   cluster.coordinator.ledger.cap == campaign.cap
+    and identical(cluster.coordinator.ledger.reserved, campaign.reserved)
     and cluster.coordinator.ends_at == campaign.ends_at
     and cluster.coordinator.ledger.statuses.size == campaign.audience.size
     and cluster.coordinator.hours.size == campaign.audience.size
