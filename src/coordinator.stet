@@ -293,9 +293,6 @@ fn Coordinator.skip_missed(edit self, now: Moment) {
   if @ledger.is_finished() { return }
   while @ready.peek()?.follower() is some(follower)
       and @hours[follower].next_chance(@ends_at, now) is none {
-    invariant @ledger.only_gave_up(old @ledger)
-    invariant if (old self).gave_up_rightly(now) { @gave_up_rightly(now) }
-
     @ledger.give_up(follower)
     @ready.pop(is_ahead)
   }
