@@ -2,7 +2,7 @@
 
 Simulates how workers send one announcement to a huge audience, over a network that loses, repeats
 and delays messages, while they slow down and crash. It honors opt-outs, quiet hours, sending hours,
-a deadline and a firm cap, and ends by accounting for every follower.
+a deadline, a firm cap and reserved places under it, and ends by accounting for every follower.
 
     stet build -o tmp/broadcast
     tmp/broadcast run examples/bakery.json --followers
@@ -27,7 +27,8 @@ outcome. It can't be used with `--followers` or `--trace`.
       "opt_outs": {"지우": 0},
       "sending_hours": "08:00-21:00",
       "night_consent": ["민준"],
-      "ends_at": "day 2 09:00"
+      "ends_at": "day 2 09:00",
+      "reserved": ["서연"]
     }
 
 The fields after `lists` are optional.
@@ -40,6 +41,10 @@ The fields after `lists` are optional.
 - `ends_at` is the deadline, on a day from 1 to 999, and has to be after the start, which is on day 1.
   From then on no inbox accepts the announcement. Uncertain sends are still checked, so a campaign may
   end after its deadline. It doesn't wait for that, or for anyone with no open moment before it.
+- `reserved` names people for whom a place under the cap is kept from the start, and while they sleep.
+  They're first in line, in the lists' order. Each has to be on a list, repeats count once, and there can't
+  be more of them than the cap. A place goes to somebody else only once its owner is found to have opted
+  out, which may not be until they wake, or has no open moment left before any deadline.
 
 Each follower has the first of these outcomes that applies. The totals have rows for `unreachable` and
 `out of time` only if the campaign has `sending_hours` or `ends_at`.
@@ -71,7 +76,8 @@ src/cluster.stet joins the nodes, and src/simulation.stet drives them.
 
 - **A very small cap behind very many sleepers moves slowly.** Each sleeper takes a share to a worker
   and back. With a cap of 1 and 100,000 sleepers listed first, the next follower waits nearly nine
-  simulated hours. Behind a million, the sleepers wake first, and one of them gets it.
+  simulated hours. Behind a million, the sleepers wake first, and one of them gets it. The same goes for
+  a cap with very few places that aren't reserved.
 - **So does a run with `--loss` or `--outages` near 90.** Checks repeat every half second, so a
   follower takes nearly 2,000 messages, and 100,000 followers take about a minute to simulate.
 - **So does a large audience with very short sending hours.** Everyone who is left is set aside again
@@ -90,12 +96,14 @@ the argument.
   after it has recorded an opt-out. Otherwise it accepts any ticket that's newer than those it has canceled.
 - The mailboxes never hold more announcements than the cap.
 - A send that has arrived, or still could, holds its share or is counted as delivered.
+- Whoever else has got it, the cap still has room for all the reserved people who are being waited for.
 - The coordinator forgets nobody. Each waiting follower is in line for a portion, or set aside until a
   given time. Each ticket that's out has a time limit, or a reminder to check it.
 - It only gives up on someone who has no open moment left before any deadline.
-- If the cap has room, and somebody is still in line or their time has come, the coordinator answers a
-  request for work with a portion, unless the worker is handing back leftovers. From the deadline on, it
-  grants no new portion.
+- If somebody is still in line or their time has come, and the cap has a place that isn't kept for anyone
+  else, the coordinator answers a request for work with a portion, unless the worker is handing back
+  leftovers. From the deadline on, it grants no new portion.
+- Of those in line, a new portion takes the reserved first, and otherwise goes by the audience's order.
 - No worker stops before the campaign has finished, and after that no outcome changes.
 
 **A run.** These hold for any campaign, options and seed. They begin at the decoded JSON
@@ -103,14 +111,15 @@ the argument.
 
 - The audience has everyone who is on a list, once, however their name is composed, and nobody else.
   A decoded campaign is refused just when a field names someone who is on no list, its quiet hours or
-  its opt-outs name one person twice, or its deadline isn't after its start.
-- Each person has the quiet hours, the night consent and the opt-out that were written for any spelling of
-  their name, and no others. The coordinator and the inboxes have their hours, and the campaign's own
-  deadline. The coordinator has its cap.
+  its opt-outs name one person twice, it reserves more people than its cap, or its deadline isn't after
+  its start.
+- Each person has the quiet hours, the night consent, the reservation and the opt-out that were written for
+  any spelling of their name, and no others. The coordinator and the inboxes have their hours, and the
+  campaign's own deadline. The coordinator has its cap and its reservations.
 - By the simulation's clock, nobody gets it in their quiet hours, outside the sending hours unless they
   consented, from the deadline on, or from their opt-out's time on.
 - If the cap has room at the end, whoever went without had opted out by then, or has no open moment from
-  then until any deadline.
+  then until any deadline. For someone who is reserved, that holds even if the cap is full.
 - If a run ends, its campaign has finished, so there's an account to give.
 - A line says `delivered`, with the time, just when that follower's mailbox has it. Otherwise it has the
   first outcome above that applies, counting deliveries by the mailboxes. A line of `--outcomes` is the
@@ -127,7 +136,7 @@ the argument.
 - Decoding the JSON and its days and times, and passing on the command's options. Names, times and the
   ranges of numbers are checked at run time, as they're read.
 - That each person is printed in their first spelling, and that mixed spellings change no output.
-- That shares go out in the order of the lists, and that workers set sleepers aside.
+- That the audience is in the order of the lists, and that workers set sleepers aside.
 - The simulated faults.
 - Printing each line once, the writing of times, the table of totals, and the trace, with the reason that
   it gives for a refusal.
