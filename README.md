@@ -85,8 +85,10 @@ src/cluster.stet joins the nodes, and src/simulation.stet drives them.
 
 ## What's proved
 
-The proofs assume that the coordinator and the inboxes keep their state. They're about calls that
-return, so they don't rule out a panic or a run that goes on forever.
+The proofs assume that the coordinator and the inboxes keep their state, and that a crashed worker
+remembers its latest portion's number. They don't rule out a panic or a run that goes on forever. Nor do
+they say that anyone is reached before a deadline: even someone who is reserved can miss their last open
+moment while the workers are busy or failing.
 
 **The nodes.** These hold for any number of nodes, and for any order of lost, repeated and late
 messages and worker crashes. src/guarantees.stet states those about the cap, and src/safety.stet has
@@ -96,15 +98,14 @@ the argument.
   after it has recorded an opt-out. Otherwise it accepts any ticket that's newer than those it has canceled.
 - The mailboxes never hold more announcements than the cap.
 - A send that has arrived, or still could, holds its share or is counted as delivered.
-- Whoever else has got it, the cap still has room for all the reserved people who are being waited for.
+- While the campaign is waiting for someone who is reserved, nobody else gets their place.
 - The coordinator forgets nobody. Each waiting follower is in line for a portion, or set aside until a
   given time. Each ticket that's out has a time limit, or a reminder to check it.
 - It only gives up on someone who has no open moment left before any deadline.
-- If somebody is still in line or their time has come, and the cap has a place that isn't kept for anyone
-  else, the coordinator answers a request for work with a portion, unless the worker is handing back
-  leftovers. From the deadline on, it grants no new portion.
+- A worker that asks for work is granted a portion if the cap has a place for somebody who is in line or
+  due to wake, unless it's handing back leftovers. From the deadline on, no new portion is granted.
 - Of those in line, a new portion takes the reserved first, and otherwise goes by the audience's order.
-- No worker stops before the campaign has finished, and after that no outcome changes.
+- No worker is dismissed before the campaign has finished, and after that no outcome changes.
 
 **A run.** These hold for any campaign, options and seed. They begin at the decoded JSON
 (src/campaign.stet), and end at the text of each follower's line (src/account.stet).
@@ -114,8 +115,8 @@ the argument.
   its opt-outs name one person twice, it reserves more people than its cap, or its deadline isn't after
   its start.
 - Each person has the quiet hours, the night consent, the reservation and the opt-out that were written for
-  any spelling of their name, and no others. The coordinator and the inboxes have their hours, and the
-  campaign's own deadline. The coordinator has its cap and its reservations.
+  any spelling of their name, and no others. The nodes work from the campaign's own hours, deadline, cap
+  and reservations.
 - By the simulation's clock, nobody gets it in their quiet hours, outside the sending hours unless they
   consented, from the deadline on, or from their opt-out's time on.
 - If the cap has room at the end, whoever went without had opted out by then, or has no open moment from
@@ -135,7 +136,8 @@ the argument.
   as soon as there's nobody to wait for.
 - Decoding the JSON and its days and times, and passing on the command's options. Names, times and the
   ranges of numbers are checked at run time, as they're read.
-- That each person is printed in their first spelling, and that mixed spellings change no output.
+- That each line has the right person's name, in their first spelling, and that mixed spellings change no
+  output.
 - That the audience is in the order of the lists, and that workers set sleepers aside.
 - The simulated faults.
 - Printing each line once, the writing of times, the table of totals, and the trace, with the reason that
@@ -144,4 +146,5 @@ the argument.
 The tests audit the inboxes after generated campaigns and storms of faults, and compare the command's
 output with a plain model. test/large.py audits the printed lines and outcome totals of a million
 followers, of a stormy campaign in which many opt out only after its end, and of one in mixed spellings.
-It does the same with sending hours and a deadline, for a million followers and in a storm.
+It does the same with sending hours and a deadline, for a million followers and in a storm, and for a
+million of whom a tenth are reserved.
