@@ -855,3 +855,23 @@ test "reserved places and the other places go where a plain model says" (
     expect printed_total(output, "delivered") == min(willing, cap)
   })
 }
+
+fn refusal(message: Str) -> CommandResult {
+  CommandResult { exit_code: 1, stderr: "broadcast: invalid campaign: {message}\n" }
+}
+
+const padded = "can't begin or end with white space, U+200B, U+2060 or U+FEFF"
+
+test "a padded name is refused, whether or not another name resembles it" with scenarios {
+  (fields, entry) = each(
+    (
+      `"lists": {"regulars": ["민준"], "coupon_club": ["서연", "민준 "]}, "opt_outs": {"민준": 0}`,
+      "coupon_club[1]",
+    ),
+    (`"lists": {"regulars": ["\ufeff\ubbfc\uc900", "\uc11c\uc5f0"]}`, "regulars[0]"),
+  )
+  campaign = `{"starts_at": "12:00", "cap": 5, ` + fields + "}"
+  with_tool(() => {
+    expect run_command("run -", input: campaign) == refusal("\"lists.{entry}\": {padded}")
+  })
+}
