@@ -47,3 +47,30 @@ test "one person can have both quiet hours and an opt-out" {
     == Person { quiet: hours("21:00-08:00"), opts_out_at: at("20:00") + 24h }
   expect campaign.audience["b"] == Person {}
 }
+
+// Unicode's White_Space, written out from the standard, and then the three that have no width.
+const padding = "\t\n\u{b}\u{c}\r \u{85}\u{a0}\u{1680}\u{2000}\u{2001}\u{2002}\u{2003}\u{2004}"
+  + "\u{2005}\u{2006}\u{2007}\u{2008}\u{2009}\u{200a}\u{2028}\u{2029}\u{202f}\u{205f}\u{3000}"
+  + "\u{200b}\u{2060}\u{feff}"
+
+// Returns the name that the account would show, or none if a list can't have it.
+fn listed_as(name: Str) -> Text? {
+  campaign = read_with("\"lists\": \{\"all\": [{json.quote(name)}]}") catch _ { return none }
+  Text(campaign.name(0))
+}
+
+fn check_names_with(c: Char) {
+  for name in ["{c}", "{c}민준", "민준{c}", "민{c}준"] {
+    is_padded = name != "민{c}준" and padding.contains("{c}")
+    is_refused = is_padded or c.is_unsafe_to_print()
+    expect listed_as(name) == if is_refused { none } else { some(name) }
+  }
+}
+
+test "a name is refused just for a control character, or for padding at either end" {
+  for code in 0..=0xffff {
+    if Char.of(u32(code)) is some(c) { check_names_with(c) }
+  }
+}
+
+test "the same rule for names holds anywhere in Unicode" (c: Char) { check_names_with(c) }
