@@ -23,6 +23,8 @@
 10. Whatever the network does, I never get it at or after the deadline, nor outside the sending hours
     unless I consented.
 11. While the campaign is waiting for me, nobody else gets the place that's reserved for me.
+12. No campaign runs with a name on a list that begins or ends with Unicode white space, U+200B, U+2060 or
+    U+FEFF.
 
 ## Other rules
 - The lists' own names are compared byte for byte. `list entries` counts every entry.

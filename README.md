@@ -56,8 +56,13 @@ Each follower has the first of these outcomes that applies. The totals have rows
 5. `out of time`.
 
 Names that are canonically equivalent in Unicode (equal in NFC), such as composed and decomposed Hangul,
-are one person. Any other difference, such as case, spacing or full-width letters, makes two people. The
+are one person. Any other difference, such as case, inner spacing or full-width letters, makes two people. The
 lists' first mention gives a person their place in line, and their spelling in the account and the trace.
+
+A campaign is refused if a name on a list begins or ends with Unicode white space (which includes U+00A0 and
+U+3000), U+200B, U+2060 or U+FEFF. Nothing is trimmed, and the lists' own names aren't held to this. **Other
+invisible differences still make two people,** such as U+200B inside a name or U+3164 at its end, and then
+one's opt-out doesn't cover the other.
 
 ## How it works
 

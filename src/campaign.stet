@@ -4,10 +4,19 @@ import unicode
 import ./clock { DailyHours, Deadline, OpenHours, TimeOfDay, is_too_late }
 import ./protocol { Follower }
 
-pub type Name = Text where is_name(it), "must be a name, with no control characters"
+pub type Name = Text
+  where is_name(it), "must be a name, with no control characters",
+    not is_padded(it), "can't begin or end with white space, U+200B, U+2060 or U+FEFF"
 
 fn is_name(text: Str) -> Bool {
   not text.is_empty() and not text.chars.any(c => c.is_unsafe_to_print())
+}
+
+// Nobody can see padding, yet it would make a second person, whom the first's opt-out doesn't
+// cover.
+fn is_padded(text: Str) -> Bool {
+  bare = unicode.trim_where(text, c => c.is_space() or c is '\u{200b}' | '\u{2060}' | '\u{feff}')
+  bare.size < text.size
 }
 
 // A campaign as it's written.

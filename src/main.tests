@@ -343,7 +343,7 @@ const spellings: List<List<Name>> = [
   ["Zo\u{e9}", "Zoe\u{301}"],
   ["zo\u{e9}", "zoe\u{301}"],
   ["\u{ff3a}o\u{e9}", "\u{ff3a}oe\u{301}"],
-  ["Zo\u{e9} ", "Zoe\u{301} "],
+  ["Zo \u{e9}", "Zo e\u{301}"],
   ["Zoe"],
 ]
 
