@@ -875,3 +875,43 @@ test "a padded name is refused, whether or not another name resembles it" with s
     expect run_command("run -", input: campaign) == refusal("\"lists.{entry}\": {padded}")
   })
 }
+
+test "no place is kept for a sleeper who opted out before the start" with scenarios {
+  campaign = """
+    \{
+      "starts_at": "22:00", "ends_at": "day 2 08:00", "cap": 1, "lists": \{"x": ["a", "b"]},
+      "reserved": ["a"], "opt_outs": \{"a": 0},
+      "quiet_hours": \{"a": "21:00-07:00", "b": "23:00-09:00"}
+    }
+    """
+  with_tool(() => {
+    expect outcomes_of(campaign) == "a\topted out\nb\tdelivered\n"
+  })
+}
+
+test "an opt-out at 0 frees a place before the sending hours, on a faulty network" with scenarios {
+  campaign = """
+    \{
+      "starts_at": "22:00", "ends_at": "day 2 11:00", "cap": 2,
+      "lists": \{"x": ["a", "b", "c", "d"]},
+      "sending_hours": "08:00-21:00", "night_consent": ["c", "d"], "reserved": ["a", "b"],
+      "opt_outs": \{"a": 0, "b": 50000}, "quiet_hours": \{"c": "02:00-12:00"}
+    }
+    """
+  options = "--seed 7 --workers 2 --portion 2 --loss 30 --duplicates 30 --delays 30 --crashes 40"
+  expected = "a\topted out\nb\tdelivered\nc\tdelivered\nd\tover the cap\n"
+  with_tool(() => { expect outcomes_of(campaign, options) == expected })
+}
+
+test "someone who opted out before the start still counts toward too many reserved" with scenarios {
+  campaign = """
+    \{
+      "starts_at": "12:00", "cap": 1, "lists": \{"x": ["a", "b"]},
+      "reserved": ["a", "b"], "opt_outs": \{"a": 0}
+    }
+    """
+  with_tool(() => {
+    expect run_command("run -", input: campaign)
+      == refusal("reserved names more people (2) than the cap (1)")
+  })
+}
