@@ -125,6 +125,14 @@ pub proof fn a_reservation_is_honored(simulation: Simulation, follower: Follower
   }
 }
 
+// A place only waits for someone who is reserved, and who hadn't opted out by the start.
+pub proof fn no_place_is_kept_in_vain(simulation: Simulation, follower: Follower) {
+  spec campaign = simulation.campaign
+  claim if simulation.cluster.coordinator.ledger.kept.has(follower) {
+    campaign.reserved.has(follower) and not campaign.opts_out_by(follower, campaign.starts_at)
+  }
+}
+
 // The mailboxes hold all that the ledger calls delivered, and at most its held tickets besides.
 pub proof fn ledger_brackets_deliveries(cluster: Cluster) {
   spec ledger = cluster.coordinator.ledger

@@ -316,3 +316,26 @@ test "a crowd in a storm can't take the places of those who are listed last" {
   reserved = Set.of(List.filled_by(15, number => Follower(85 + number)))
   _ = run_and_audit(crowd(100), each(15, 30), small, storm, 1, terms, reserved)
 }
+
+test "reserving people who opted out before the start costs nobody a delivery, or any time" (
+  people: List<(Subject, Bool)>,
+  habits_of_gone: [Habit; 2],
+  terms: Terms,
+  is_stormy: Bool,
+  seed: u64,
+) {
+  var subjects = habits_of_gone.map(habit => Subject { habit, opts_out_after: 0 })
+  var willing = Set<Follower>()
+  for (subject, is_reserved) in people {
+    if is_reserved and subject.opts_out_after != 0 { willing.add(subjects.size) }
+    subjects.push(subject)
+  }
+
+  reserved = willing.union(Set.of([0, 1]))
+  faults = if is_stormy { storm } else { Faults {} }
+  with_them = run_and_audit(subjects, reserved.size, small, faults, seed, terms, reserved)
+  without = run_and_audit(subjects, reserved.size, small, faults, seed, terms, willing)
+  for follower in 0..subjects.size {
+    expect with_them.cluster.delivery(follower)?.at == without.cluster.delivery(follower)?.at
+  }
+}
