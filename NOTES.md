@@ -1,9 +1,7 @@
 # Notes
 
 ## Open questions about the spec
-- Should a reserved sleeper's place be freed as soon as they opt out? The coordinator only learns of an
-  opt-out when a send or a check runs into it, so for now it waits for them, and may keep their place until
-  they wake. With a deadline, that can be too late for anybody else to use it.
+None.
 
 ## Rules that must always hold
 1. I get the announcement at most once, however many lists I'm on.
@@ -25,6 +23,7 @@
 11. While the campaign is waiting for me, nobody else gets the place that's reserved for me.
 12. No campaign runs with a name on a list that begins or ends with Unicode white space, U+200B, U+2060 or
     U+FEFF.
+13. If I opted out before the start, no place is kept waiting for my next open moment.
 
 ## Other rules
 - The lists' own names are compared byte for byte. `list entries` counts every entry.
@@ -35,6 +34,8 @@
 - A share that isn't used, as for someone who has opted out, goes to somebody else.
 - So does a reserved place, once its owner is found to have opted out or has no open moment left, as rule 6
   requires. If the cap then fills, an owner whom the deadline shut out is `over the cap`.
+- Someone reserved whose opt-out is at 0 is run as if they weren't reserved. They aren't first in line, and
+  while the cap has room the campaign may wait for them to wake, as it does for any sleeper.
 - A sleeper who isn't reserved keeps no place under the cap, so a tight cap can fill before they wake.
 - Only workers set sleepers aside, so each sleeper, reserved or not, takes a share for that round trip.
 - Settled by the owner: someone who is passed over for having no open moment left isn't counted in

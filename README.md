@@ -43,8 +43,9 @@ The fields after `lists` are optional.
   end after its deadline. It doesn't wait for that, or for anyone with no open moment before it.
 - `reserved` names people for whom a place under the cap is kept from the start, and while they sleep.
   They're first in line, in the lists' order. Each has to be on a list, repeats count once, and there can't
-  be more of them than the cap. A place goes to somebody else only once its owner is found to have opted
-  out, which may not be until they wake, or has no open moment left before any deadline.
+  be more of them than the cap. Someone whose opt-out is at 0 counts toward that, but no place is kept for
+  them. Any other place goes to somebody else only once its owner is found to have opted out, or has no
+  open moment left before any deadline.
 
 Each follower has the first of these outcomes that applies. The totals have rows for `unreachable` and
 `out of time` only if the campaign has `sending_hours` or `ends_at`.
@@ -79,6 +80,9 @@ src/cluster.stet joins the nodes, and src/simulation.stet drives them.
 
 ## Limits
 
+- **An opt-out after the start may not free a reserved place until its owner's next open moment.** The
+  coordinator only learns of it when a send or a check runs into it. By then it can be too late for anybody
+  else to use the place.
 - **A very small cap behind very many sleepers moves slowly.** Each sleeper takes a share to a worker
   and back. With a cap of 1 and 100,000 sleepers listed first, the next follower waits nearly nine
   simulated hours. Behind a million, the sleepers wake first, and one of them gets it. The same goes for

@@ -78,6 +78,21 @@ pub spec fn Campaign.starts_before_opt_outs(self) -> Bool {
   }
 }
 
+// Those who are reserved, less any who opted out before the start and so could never use a place.
+pub fn Campaign.owed_a_place(self) -> Set<Follower> {
+  claim every follower: Follower {
+    result.has(follower) == (@reserved.has(follower) and not @opts_out_by(follower, @starts_at))
+  }
+
+  var owed = Set<Follower>()
+  for follower in @reserved {
+    if @audience.value_at(follower).opts_out_at is some(time) and time <= @starts_at { continue }
+    owed.add(follower)
+  }
+
+  owed
+}
+
 pub type BadSetting =
   | not_listed(field: Text, name: Text)
   | named_twice(field: Text, name: Text)

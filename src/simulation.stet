@@ -43,6 +43,7 @@ pub type Simulation {
   claim @machines.size == @cluster.workers.size > 0
   claim is_set_up_for(@cluster, @campaign)
   claim every method { identical(@campaign, old @campaign) }
+  claim @campaign.starts_at <= (@finished_at else @now) <= @now
   // An opt-out is recorded no sooner than the campaign says, and nothing arrives from then on.
   claim every follower: Follower {
     if @cluster.world().has_opted_out(follower) { @campaign.opts_out_by(follower, @now) }
@@ -101,11 +102,15 @@ pub spec fn Simulation.is_on_track(self) -> Bool {
   @alarms_are_set() and every at: Moment, event: Event { not @lacks(at, event) }
 }
 
-// The nodes have the campaign's own cap, reserved places and deadline, and each follower's own
-// hours.
+// The nodes have the campaign's own cap and deadline, each follower's own hours, and the
+// reservations of those who hadn't opted out by the start.
 spec fn is_set_up_for(cluster: Cluster, campaign: Campaign) -> Bool {
   cluster.coordinator.ledger.cap == campaign.cap
-    and identical(cluster.coordinator.ledger.reserved, campaign.reserved)
+    and every follower: Follower {
+      cluster.coordinator.ledger.reserved.has(follower)
+        == (campaign.reserved.has(follower)
+          and not campaign.opts_out_by(follower, campaign.starts_at))
+    }
     and cluster.coordinator.ends_at == campaign.ends_at
     and cluster.coordinator.ledger.statuses.size == campaign.audience.size
     and cluster.coordinator.hours.size == campaign.audience.size
@@ -156,7 +161,7 @@ pub fn Simulation.new(campaign: Campaign, layout: Layout, faults: Faults, seed: 
       layout,
       now,
       campaign.ends_at,
-      campaign.reserved,
+      campaign.owed_a_place(),
     ),
     now,
     faults,
