@@ -765,7 +765,7 @@ test "a reserved place that its owner can't use goes to somebody else" with scen
   (field, outcome) = each(
     (`"opt_outs": {"b": 60}`, "opted out"),
     (`"sending_hours": "21:00-07:00"`, "unreachable"),
-    (`"ends_at": "day 2 07:00"`, "over the cap"),
+    (`"ends_at": "day 2 07:00"`, "out of time"),
   )
   campaign = """
     \{
@@ -913,5 +913,45 @@ test "someone who opted out before the start still counts toward too many reserv
   with_tool(() => {
     expect run_command("run -", input: campaign)
       == refusal("reserved names more people (2) than the cap (1)")
+  })
+}
+
+test "someone reserved who sleeps until the deadline is out of time, though the cap fills"
+    with scenarios {
+  campaign = """
+    \{
+      "starts_at": "12:00", "ends_at": "day 1 14:00", "cap": 2,
+      "lists": \{"x": ["a", "b", "c", "d", "e"]},
+      "sending_hours": "08:00-21:00", "reserved": ["a", "b"],
+      "quiet_hours": \{"a": "11:00-14:00", "b": "07:00-22:00", "e": "11:00-15:00"}
+    }
+    """
+  expected = "a\tout of time\nb\tunreachable\nc\tdelivered\nd\tdelivered\ne\tover the cap\n"
+  with_tool(() => {
+    expect outcomes_of(campaign) == expected
+    printed = account_of(campaign, " {no_faults}")
+    expect printed.lines[0] == "a\tout of time" and printed.totals[2..8] == [5, 2, 0, 1, 1, 1]
+  })
+}
+
+test "someone reserved who was awake, but wasn't reached in time, is out of time" with scenarios {
+  // One worker can't reach all the reserved in the minute before they sleep past the deadline.
+  names = List.filled_by(2000, number => Name("{number}"))
+  reserved = names[..1000].map(name => Text(name))
+  campaign = json.encode(Form {
+    starts_at: TimeOfDay { minute: 12 * 60 },
+    cap: reserved.size,
+    lists: Map.of_pairs([("all", names)]),
+    quiet_hours: Map.of(reserved, name => (name, hours("12:01-13:00"))),
+    ends_at: Deadline.read("day 1 13:00"),
+    reserved,
+  })
+
+  with_tool(() => {
+    lines = outcomes_of(campaign, "--workers 1 --portion 1 {no_faults}").lines()
+    reached = lines[..1000].count(line => line.ends_with("delivered"))
+    expect 0 < reached < 1000 and lines.count(line => line.ends_with("delivered")) == 1000
+    expect lines[..1000].count(line => line.ends_with("out of time")) == 1000 - reached
+    expect lines[1000..].count(line => line.ends_with("over the cap")) == reached
   })
 }
