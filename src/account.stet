@@ -24,6 +24,7 @@ spec fn true_outcome(simulation: Simulation, follower: Follower) -> Outcome {
   if simulation.cluster.world().has_received(follower) { return :delivered }
   if opted_out_by_end(simulation, follower) { return :opted_out }
   if not is_reachable(simulation.campaign, follower) { return :unreachable }
+  if simulation.campaign.reserved.has(follower) { return :out_of_time }
   if deliveries(simulation.cluster.world()) == simulation.campaign.cap { return :over_cap }
   :out_of_time
 }
@@ -32,6 +33,9 @@ fn outcome_of(campaign: Campaign, simulation: Simulation, follower: Follower) ->
   proved require simulation.has_finished(campaign), follower < campaign.audience.size
 
   claim result == true_outcome(simulation, follower)
+
+  // The cap is never blamed for someone who was promised a place under it.
+  claim if campaign.reserved.has(follower) { result != :over_cap }
 
   // The totals leave nobody out.
   claim has_row(campaign, result)
@@ -59,7 +63,7 @@ pub fn follower_line(campaign: Campaign, simulation: Simulation, follower: Follo
     result == "{name}\topted out"
   } else if not is_reachable(campaign, follower) {
     result == "{name}\tunreachable"
-  } else if deliveries(world) == campaign.cap {
+  } else if deliveries(world) == campaign.cap and not campaign.reserved.has(follower) {
     result == "{name}\tover the cap"
   } else {
     result == "{name}\tout of time"

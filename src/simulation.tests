@@ -149,11 +149,18 @@ fn run_and_audit(
         expect not arrivals.has(follower)
         expect subject.opts_out_at() is some(time) and time <= finished_at
       }
-      :over_cap => expect not arrivals.has(follower) and arrivals.size == cap
+      :over_cap => {
+        expect not arrivals.has(follower) and arrivals.size == cap
+
+        // The ledger may not know of an opt-out at 0, which the account shows instead.
+        expect not reserved.has(follower) or subject.opts_out_after == 0
+      }
       :unreachable | :out_of_time => {
-        expect not arrivals.has(follower) and arrivals.size < cap
+        expect not arrivals.has(follower) and (arrivals.size < cap or reserved.has(follower))
         expect not terms.leaves_a_chance(subject, finished_at)
-        if terms.allows(subject, finished_at - 1us) { was_waiting_in_hope = true }
+        if arrivals.size < cap and terms.allows(subject, finished_at - 1us) {
+          was_waiting_in_hope = true
+        }
       }
     }
   }

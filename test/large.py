@@ -82,7 +82,7 @@ def run_and_audit(source, followers, *options, fills_cap=True):
             assert (outcome == "opted out") == (name in opt_outs and opt_outs[name] <= end), name
         if outcome not in ("delivered", "opted out"):
             chance = next_open(quiet, sending, end)
-            reason = "over the cap" if fills_cap else "out of time"
+            reason = "over the cap" if fills_cap and name not in reserved else "out of time"
             assert outcome == ("unreachable" if chance == math.inf else reason), name
             assert (fills_cap and name not in reserved) or chance >= deadline, name
         if outcome == "delivered":
@@ -117,6 +117,10 @@ run_and_audit(json.dumps(campaign).encode(), 1_000_000, fills_cap=False)
 # A tenth are reserved. They're listed last, and those who are awake could fill the cap without them.
 campaign = json.loads(million)
 campaign.update(cap=300_000, reserved=campaign["lists"]["newcomers"][-100_000:])
+run_and_audit(json.dumps(campaign).encode(), 1_000_000)
+
+# The deadline shuts out the reserved who sleep late, and others fill the cap in their place.
+campaign["ends_at"] = "day 2 07:00"
 run_and_audit(json.dumps(campaign).encode(), 1_000_000)
 
 # In a storm, sending for three minutes a day takes days, and a deadline finds many sends uncertain.
