@@ -24,6 +24,7 @@ None.
 12. No campaign runs with a name on a list that begins or ends with Unicode white space, U+200B, U+2060 or
     U+FEFF.
 13. If I opted out before the start, no place is kept waiting for my next open moment.
+14. If I'm reserved, I'm never shown as `over the cap`.
 
 ## Other rules
 - The lists' own names are compared byte for byte. `list entries` counts every entry.
@@ -33,7 +34,7 @@ None.
   to those who are reserved before anybody else.
 - A share that isn't used, as for someone who has opted out, goes to somebody else.
 - So does a reserved place, once its owner is found to have opted out or has no open moment left, as rule 6
-  requires. If the cap then fills, an owner whom the deadline shut out is `over the cap`.
+  requires.
 - Someone reserved whose opt-out is at 0 is run as if they weren't reserved. They aren't first in line, and
   while the cap has room the campaign may wait for them to wake, as it does for any sleeper.
 - A sleeper who isn't reserved keeps no place under the cap, so a tight cap can fill before they wake.

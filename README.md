@@ -53,7 +53,7 @@ Each follower has the first of these outcomes that applies. The totals have rows
 1. `delivered`.
 2. `opted out`, at or before the campaign's end.
 3. `unreachable`: no time of day is open for them.
-4. `over the cap`: the deliveries equal the cap.
+4. `over the cap`: the deliveries equal the cap, and they aren't reserved.
 5. `out of time`.
 
 Names that are canonically equivalent in Unicode (equal in NFC), such as composed and decomposed Hangul,

@@ -43,7 +43,8 @@ pub proof fn the_final_account_is_true(cluster: Cluster, follower: Follower) {
     :over_cap => not cluster.world().has_received(follower)
       and deliveries(cluster.world()) == cluster.coordinator.ledger.cap
     :out_of_time => not cluster.world().has_received(follower)
-      and deliveries(cluster.world()) < cluster.coordinator.ledger.cap
+      and (deliveries(cluster.world()) < cluster.coordinator.ledger.cap
+        or cluster.coordinator.ledger.reserved.has(follower))
     :unreachable => false
   }
 

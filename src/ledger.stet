@@ -175,15 +175,21 @@ pub table Outcome | label: Str {
 pub fn Ledger.outcome(self, follower: Follower) -> Outcome {
   require @is_finished(), follower < @statuses.size
 
-  // While the cap has room, only those who were given up on are left out.
-  claim if result == :over_cap { @delivered == @cap }
-  claim if result == :out_of_time { @delivered < @cap and @statuses[follower] == :missed }
+  // While the cap has room, only those who were given up on are left out. For those who are
+  // reserved, that holds even if it's full.
+  spec had_room = @delivered < @cap or @reserved.has(follower)
+  claim if result == :over_cap { not had_room }
+  claim if result == :out_of_time { had_room and @statuses[follower] == :missed }
   claim never panics
 
   match @statuses[follower] {
     :delivered => :delivered
     :opted_out => :opted_out
-    :waiting | :missed => if @delivered == @cap { :over_cap } else { :out_of_time }
+    :waiting | :missed => if @delivered == @cap and not @reserved.has(follower) {
+      :over_cap
+    } else {
+      :out_of_time
+    }
     :held(_) => panic("a finished ledger holds no tickets")
   }
 }
