@@ -955,3 +955,23 @@ test "someone reserved who was awake, but wasn't reached in time, is out of time
     expect lines[1000..].count(line => line.ends_with("over the cap")) == reached
   })
 }
+
+const bad_hours = "must be two different times, as in 21:00-08:00"
+
+test "a refusal shows a name that the JSON writes with escapes" with scenarios {
+  (fields, message) = each(
+    (
+      `"lists": {"x": ["\ubbfc\uc900"]}, "quiet_hours": {"\ubbfc\uc900": "22:00-24:00"}`,
+      `"quiet_hours.민준": ` + bad_hours,
+    ),
+    (
+      `"lists": {"\ub2e8\uace8": ["\ubbfc\uc900", "\uc11c\uc5f0\u3000"]}`,
+      `"lists.단골[1]": ` + padded,
+    ),
+    (`"lists": {}, "quiet_hours": {"a \"b\"": ""}`, `"quiet_hours.a \"b\"": ` + bad_hours),
+  )
+  campaign = `{"starts_at": "12:00", "cap": 1, ` + fields + "}"
+  with_tool(() => {
+    expect run_command("run -", input: campaign) == refusal(message)
+  })
+}
