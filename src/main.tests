@@ -975,3 +975,60 @@ test "a refusal shows a name that the JSON writes with escapes" with scenarios {
     expect run_command("run -", input: campaign) == refusal(message)
   })
 }
+
+// Returns a JSON string in which every character is a `\u` escape, or a pair of them.
+fn fully_escaped(name: Str) -> Text {
+  var units = List<Int>()
+  for c in name.chars {
+    beyond = Int(c) - 0x10000
+    if beyond < 0 {
+      units.push(Int(c))
+    } else {
+      units.append([0xd800 + beyond / 1024, 0xdc00 + beyond % 1024])
+    }
+  }
+
+  "\"{units.map(unit => "\\u{unit.hex(4)}").join("")}\""
+}
+
+// Each way for a refusal to name a key of the JSON. NAME stands for that key.
+const faults_at_a_key: List<(Text, Text)> = [
+  (`{"quiet_hours": {NAME: ""}}`, `"quiet_hours.NAME": ` + bad_hours),
+  (`{"opt_outs": {NAME: 1e0}}`, `"opt_outs.NAME": can't have an exponent`),
+  (`{"opt_outs": {NAME: 0, NAME: 0}}`, `"opt_outs.NAME": appears twice`),
+  (`{"lists": {NAME: [], NAME: []}}`, `"lists.NAME": appears twice`),
+  (`{"lists": {NAME: ["a", "b "]}}`, `"lists.NAME[1]": ` + padded),
+  (`{"lists": {NAME: ["\ud800"]}}`, `"lists.NAME[0]": has half of a surrogate pair`),
+  ("\{\n  NAME: 0}", `"NAME": line 2: the name at column 3 isn't allowed here`),
+]
+
+type FewChars = List<Char> where it.size <= 12
+
+test "every refusal shows a name alike, however the JSON writes it" (chars: FewChars)
+    with scenarios {
+  name = "민준" + chars.map(c => "{c}").join("")
+  quoted = json.quote(name)
+  shown = "{system.unquoted_line(quoted[1..quoted.size - 1].replace("\u{7f}", `\u007f`))}"
+  expect not shown.chars.any(c => c.is_unsafe_to_print())
+  with_tool(() => {
+    for (campaign, message) in faults_at_a_key {
+      for written in [quoted, fully_escaped(name)] {
+        expect run_command("run -", input: campaign.replace("NAME", written))
+          == refusal(message.replace("NAME", shown))
+      }
+    }
+  })
+}
+
+test "escapes don't make a refusal cut a name any shorter" with scenarios {
+  with_tool(() => {
+    for length in 1..=40 {
+      name = "민".repeat(length)
+      shown = if length <= 33 { name } else { "민".repeat(33) + "..." }
+      for (campaign, message) in faults_at_a_key {
+        expect run_command("run -", input: campaign.replace("NAME", fully_escaped(name)))
+          == refusal(message.replace("NAME", shown))
+      }
+    }
+  })
+}
