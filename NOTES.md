@@ -56,7 +56,9 @@ None.
   characters, or quiet hours or an opt-out for someone who is on no list.
 - It's also refused if `quiet_hours` names one person in two spellings, or `opt_outs` does, even if the
   values agree. The message names the field, and the person as the lists first spell them. Other
-  refusals quote a name as it's written in the field at fault.
+  refusals quote a name as the field at fault spells it.
+- A refusal shows a name's own characters, however the JSON escaped them. Only quotes and backslashes (`\"`
+  and `\\`) and control characters are escaped. A name of over 100 bytes may be cut short with `...`.
 - A field that's `null` is malformed, and so is a day in `ends_at` with a sign or a leading zero.
 - The coordinator and the inbox nodes can be cut off for a time, but never lose what they know.
 - No fault's chance can be above 90%, so that a run can finish.

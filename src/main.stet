@@ -4,7 +4,7 @@ import io
 import json
 import system
 import ./account
-import ./campaign { BadSetting, Campaign }
+import ./campaign { BadSetting, Campaign, explain_json_error }
 import ./cluster { Layout }
 import ./coordinator { PortionSize }
 import ./network { Faults, Percent }
@@ -109,7 +109,8 @@ fn run(file: cli.FileOrDash, options: RunOptions) -> u8 {
   source = io.reader_or_stdin(file.path()).read_all() catch e { return report_error(2, "{e}") }
   campaign = Campaign.read(source) catch e {
     return match e {
-      json.Error(problem) => report_error(1, "invalid campaign: {problem.public_message()}")
+      json.Error(problem) =>
+        report_error(1, "invalid campaign: {explain_json_error(problem, source)}")
       BadSetting(problem) => report_error(1, "invalid campaign: {problem}")
     }
   }
