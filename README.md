@@ -15,7 +15,9 @@ the same seed always gives the same run. The exit code is 1 for an invalid campa
 option or a file that can't be read, and 3 if the output can't be written.
 
 For loading into another system, `run --outcomes` prints only each follower's name, a tab and their
-outcome. It can't be used with `--followers` or `--trace`.
+outcome. It can't be used with `--followers` or `--trace`. Names are never quoted, and hold no tab or line
+break, so **load it with quoting turned off** (in Python, `quoting=csv.QUOTE_NONE`). Otherwise a name that
+starts with `"` can swallow the rows after it.
 
 ## A campaign
 

@@ -1032,3 +1032,14 @@ test "escapes don't make a refusal cut a name any shorter" with scenarios {
     }
   })
 }
+
+test "--outcomes never quotes a name, and keeps the spaces inside it" with scenarios {
+  campaign = """
+    \{
+      "starts_at": "12:00", "cap": 5, "lists": \{" x ": ["\\"지우", "김 민준", "김민준"]},
+      "opt_outs": \{"김 민준": 0}
+    }
+    """
+  expected = "\"지우\tdelivered\n김 민준\topted out\n김민준\tdelivered\n"
+  with_tool(() => { expect outcomes_of(campaign) == expected })
+}
