@@ -35,8 +35,8 @@ None.
 - A share that isn't used, as for someone who has opted out, goes to somebody else.
 - So does a reserved place, once its owner is found to have opted out or has no open moment left, as rule 6
   requires.
-- Someone reserved whose opt-out is at 0 is run as if they weren't reserved. They aren't first in line, and
-  while the cap has room the campaign may wait for them to wake, as it does for any sleeper.
+- Someone reserved whose opt-out is at 0 is run as if they weren't reserved, so rule 11 isn't about them. They
+  aren't first in line, and while the cap has room the campaign may wait for them to wake, as for any sleeper.
 - A sleeper who isn't reserved keeps no place under the cap, so a tight cap can fill before they wake.
 - Only workers set sleepers aside, so each sleeper, reserved or not, takes a share for that round trip.
 - Settled by the owner: someone who is passed over for having no open moment left isn't counted in

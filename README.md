@@ -127,7 +127,7 @@ the argument.
   its start.
 - Each person has the quiet hours, the night consent, the reservation and the opt-out that were written for
   any spelling of their name, and no others. The nodes work from the campaign's own hours, deadline, cap
-  and reservations.
+  and reservations, less the reservations of those who opted out at 0. No place is ever kept for them.
 - By the simulation's clock, nobody gets it in their quiet hours, outside the sending hours unless they
   consented, from the deadline on, or from their opt-out's time on.
 - If the cap has room at the end, whoever went without had opted out by then, or has no open moment from
@@ -135,7 +135,7 @@ the argument.
 - If a run ends, its campaign has finished, so there's an account to give.
 - A line says `delivered`, with the time, just when that follower's mailbox has it. Otherwise it has the
   first outcome above that applies, counting deliveries by the mailboxes. A line of `--outcomes` is the
-  same, without the time.
+  same, without the time. Nobody who is reserved is ever `over the cap`.
 - The count behind each outcome's total is the number of followers with that outcome. Without sending
   hours or a deadline, nobody is `unreachable` or `out of time`.
 
@@ -146,7 +146,8 @@ the argument.
   are repeated until they're answered. So is that workers stop at the deadline, and that a campaign ends
   as soon as there's nobody to wait for.
 - Decoding the JSON and its days and times, and passing on the command's options. Names, times and the
-  ranges of numbers are checked at run time, as they're read.
+  ranges of numbers are checked at run time, as they're read. That includes refusing a padded name.
+- The wording of refusals, and the names in them.
 - That each line has the right person's name, in their first spelling, and that mixed spellings change no
   output.
 - That the audience is in the order of the lists, and that workers set sleepers aside.
@@ -158,4 +159,4 @@ The tests audit the inboxes after generated campaigns and storms of faults, and 
 output with a plain model. test/large.py audits the printed lines and outcome totals of a million
 followers, of a stormy campaign in which many opt out only after its end, and of one in mixed spellings.
 It does the same with sending hours and a deadline, for a million followers and in a storm, and for a
-million of whom a tenth are reserved.
+million of whom a tenth are reserved, with and without a deadline.

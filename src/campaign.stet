@@ -377,6 +377,6 @@ fn plain_path_to_fault(source: [u8]) -> Text? {
 pub fn explain_json_error(problem: json.Error, source: [u8]) -> Text {
   if problem.path.is_empty() { return problem.public_message() }
 
-  // A source that's too large or too deep to copy keeps its own escapes.
+  // A source that's too large to copy (1 GiB or more) keeps its own escapes.
   "\"{plain_path_to_fault(source) else problem.path}\": {problem.reason}"
 }
