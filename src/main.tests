@@ -1002,22 +1002,31 @@ const faults_at_a_key: List<(Text, Text)> = [
   ("\{\n  NAME: 0}", `"NAME": line 2: the name at column 3 isn't allowed here`),
 ]
 
-type FewChars = List<Char> where it.size <= 12
-
-test "every refusal shows a name alike, however the JSON writes it" (chars: FewChars)
-    with scenarios {
-  name = "민준" + chars.map(c => "{c}").join("")
+fn check_refusals_show(name: Str) {
   quoted = json.quote(name)
   shown = "{system.unquoted_line(quoted[1..quoted.size - 1].replace("\u{7f}", `\u007f`))}"
   expect not shown.chars.any(c => c.is_unsafe_to_print())
   with_tool(() => {
     for (campaign, message) in faults_at_a_key {
       for written in [quoted, fully_escaped(name)] {
+        // If an unknown field's name has quotes inside it, the decoder points to the last of them.
+        column = 3 + written[..written.size - 1].cut_last('"').0.char_count()
         expect run_command("run -", input: campaign.replace("NAME", written))
-          == refusal(message.replace("NAME", shown))
+          == refusal(message.replace("column 3", "column {column}").replace("NAME", shown))
       }
     }
   })
+}
+
+type FewChars = List<Char> where it.size <= 12
+
+test "every refusal shows a name alike, however the JSON writes it" (chars: FewChars)
+    with scenarios {
+  check_refusals_show("민준" + chars.map(c => "{c}").join(""))
+}
+
+test "every refusal escapes a name's quotes, backslashes and control characters" with scenarios {
+  check_refusals_show(each(`민준"`, `a "b"`, `a\u0041\`, "a\n\u{1b}\u{7f}\u{85}\u{202e}"))
 }
 
 test "escapes don't make a refusal cut a name any shorter" with scenarios {
