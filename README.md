@@ -158,5 +158,5 @@ the argument.
 The tests audit the inboxes after generated campaigns and storms of faults, and compare the command's
 output with a plain model. test/large.py audits the printed lines and outcome totals of a million
 followers, of a stormy campaign in which many opt out only after its end, and of one in mixed spellings.
-It does the same with sending hours and a deadline, for a million followers and in a storm, and for a
-million of whom a tenth are reserved, with and without a deadline.
+It does the same with sending hours and a deadline, for a million followers and in a storm.
+test/reserved.py audits a million of whom a tenth are reserved, with and without a deadline.
