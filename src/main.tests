@@ -2,6 +2,8 @@
 import server/scenarios { CommandResult, run_command }
 import ./campaign { Form, Name }
 import ./clock { Deadline, TimeOfDay, stamp }
+import ./command { HeadCount, account_of, faulty_network, head_count, no_faults, outcomes_of }
+import ./command { output_of, printed_total, refusal, run_campaign }
 import ./helpers { at, hours }
 
 const bakery: [u8] = embed "../examples/bakery.json"
@@ -61,10 +63,7 @@ test "an invalid campaign exits with 1, and says where" with scenarios {
       `"quiet_hours.민준": must be two different times, as in 21:00-08:00`,
     ),
   )
-  with_tool(() => {
-    expect run_command("run -", input: start + rest)
-      == CommandResult { exit_code: 1, stderr: "broadcast: invalid campaign: {message}\n" }
-  })
+  with_tool(() => { expect run_campaign(start + rest) == refusal(message) })
 }
 
 test "a missing file or a bad option exits with 2" with scenarios {
@@ -103,23 +102,18 @@ test "each option reaches the setting that it names" (options: RunOptions) {
   expect [outages, slowdowns, crashes] == [options.outages, options.slowdowns, options.crashes]
 }
 
-fn printed_total(output: Str, label: Str) -> Int? {
-  line = try output.lines().first_where(each => each.trim().starts_with("{label}  "))
-  line.trim().trim_prefix(label).trim().replace(",", "").to_int()
-}
-
 test "a sample can be run, and has the cap that was asked for" with scenarios {
-  (option, cap) = each(("", 45), (" --cap 7", 7), (" --cap 0", 0))
+  (option, cap) = each(("", 45), ("--cap 7", 7), ("--cap 0", 0))
   with_tool(() => {
-    output = run_command("run -", input: run_command("sample 50{option}").stdout).stdout
+    output = output_of(run_command("sample 50 {option}").stdout)
     expect printed_total(output, "followers") == 50 and printed_total(output, "cap") == cap
   })
 }
 
 test "the totals of mishaps agree with the trace" with scenarios {
-  command = "run - --trace --portion 5 --loss 10 --slowdowns 60 --crashes 30"
+  options = "--trace --portion 5 --loss 10 --slowdowns 60 --crashes 30"
   with_tool(() => {
-    output = run_command(command, input: run_command("sample 100").stdout).stdout
+    output = output_of(run_command("sample 100").stdout, options)
     for (label, words) in [
       ("worker slowdowns", " slows down"),
       ("worker crashes", " crashes"),
@@ -134,9 +128,7 @@ test "the totals of mishaps agree with the trace" with scenarios {
 test "fewer messages are lost than were sent, even if many are repeated" with scenarios {
   with_tool(() => {
     output = run_command("run bakery.json --loss 70 --duplicates 80").stdout
-    expect printed_total(output, "messages lost") is some(lost)
-      and printed_total(output, "messages sent") is some(sent)
-      and 0 < lost < sent
+    expect 0 < printed_total(output, "messages lost") < printed_total(output, "messages sent")
   })
 }
 
@@ -201,15 +193,16 @@ fn campaign_text(roles: [Role], cap: Int) -> Text {
     """
 }
 
+const storm =
+  "--workers 3 --portion 2 --loss 20 --duplicates 20 --delays 10 --slowdowns 30 --crashes 30"
+
 type Roles = List<Role> where it.size <= 16
 type SmallCap = Int where 0 <= it <= 16
 
 test "the printed account agrees with a plain model" (roles: Roles, cap: SmallCap, seed: u32)
     with scenarios {
-  faults = "--loss 20 --duplicates 20 --delays 10 --slowdowns 30 --crashes 30"
-  command = "run - --followers --workers 3 --portion 2 --seed {seed} {faults}"
   with_tool(() => {
-    output = run_command(command, input: campaign_text(roles, cap)).stdout
+    output = account_of(campaign_text(roles, cap), "{storm} --seed {seed}")
     lines = copy output.lines()[..roles.size]
     willing = roles.count(role => role.if_reached.starts_with("delivered"))
     end = output.cut_text(" to ").1?.cut('\n').0 else panic("the account has an end")
@@ -264,9 +257,7 @@ test "an opt-out covers a person however each list spells them" with scenarios {
     messages lost             0
 
     """
-  with_tool(() => {
-    expect run_command("run - --followers", input: campaign) == CommandResult { stdout: expected }
-  })
+  with_tool(() => { expect account_of(campaign) == expected })
 }
 
 test "a person keeps their first spelling, and case or width makes another person" with scenarios {
@@ -310,9 +301,7 @@ test "a person keeps their first spelling, and case or width makes another perso
     messages lost             1
 
     """
-  with_tool(() => {
-    expect run_command("run - --followers", input: campaign) == CommandResult { stdout: expected }
-  })
+  with_tool(() => { expect account_of(campaign) == expected })
 }
 
 test "a field that names one person in two spellings is refused" with scenarios {
@@ -329,10 +318,7 @@ test "a field that names one person in two spellings is refused" with scenarios 
     }
     """
   message = "{field} names \"{minjun}\" twice, in different Unicode spellings"
-  with_tool(() => {
-    expect run_command("run -", input: campaign)
-      == CommandResult { exit_code: 1, stderr: "broadcast: invalid campaign: {message}\n" }
-  })
+  with_tool(() => { expect run_campaign(campaign) == refusal(message) })
 }
 
 // Each row is one person, with canonically equivalent spellings. The last four only resemble Zoé.
@@ -400,50 +386,51 @@ test "mixed spellings give the run that each person's first spelling would" (
     as_first_listed(leavers, first_names),
     cap,
   )
-  command = "run - --followers --trace --workers 2 --portion 3 --crashes 20 --seed {seed}"
+  options = "--followers --trace --workers 2 --portion 3 --crashes 20 --seed {seed}"
   with_tool(() => {
-    outcome = run_command(command, input: mixed)
+    ended = run_campaign(mixed, options)
     for (field, mentions) in [("quiet_hours", sleepers), ("opt_outs", leavers)] {
       for number, later in mentions {
         earlier = mentions[..number].first_where(each => each.person() == later.person())
         if earlier is some(first) and first.name() != later.name() {
-          expect outcome.exit_code == 1 and outcome.stdout == ""
-          expect outcome.stderr.contains("{field} names \"{first_names[later.person()]}\" twice")
+          expect ended.exit_code == 1 and ended.stdout == ""
+          expect ended.stderr.contains("{field} names \"{first_names[later.person()]}\" twice")
           return
         }
       }
     }
 
-    expect outcome == CommandResult { stdout: run_command(command, input: uniform).stdout }
-    names = outcome.stdout.lines().filter(line => line.has('\t')).map(line => line.cut('\t').0)
+    expect ended == CommandResult { stdout: output_of(uniform, options) }
+    names = ended.stdout.lines().filter(line => line.has('\t')).map(line => line.cut('\t').0)
     expect names.join("|") == first_names.values().join("|")
-    expect printed_total(outcome.stdout, "list entries") == front.size + back.size
+    expect printed_total(ended.stdout, "list entries") == front.size + back.size
   })
-}
-
-// The followers' lines, the campaign's span, and the numbers of the totals in their printed order.
-data Printed { lines: List<Text>, span: Text, totals: List<Int> }
-
-fn account_of(campaign: Str, options: Str = "") -> Printed {
-  outcome = run_command("run - --followers{options}", input: campaign)
-  expect outcome.exit_code == 0
-  (lines, summary) = outcome.stdout.cut_text("\n\n")
-  rows = (summary else panic("a summary follows the lines")).lines()
-  Printed {
-    lines: lines.lines().map(line => Text(line)),
-    span: rows[0],
-    totals: rows[1..].filter_map(row => row.words().last()?.to_int()),
-  }
 }
 
 test "someone who opted out is shown so, even if no send reached them" with scenarios {
   campaign = `{"starts_at": "12:00", "cap": 1, "lists": {"a": ["a", "b"]}, "opt_outs": {"b": 0}}`
-  expected = Printed {
-    lines: ["a\tdelivered\tday 1 12:00:00.068", "b\topted out"],
-    span: "day 1 12:00:00.000 to day 1 12:00:00.097",
-    totals: [2, 1, 2, 1, 1, 0, 1, 0, 0, 0, 0, 0, 34, 0],
-  }
+  expected = """
+    a\tdelivered\tday 1 12:00:00.068
+    b\topted out
 
+    day 1 12:00:00.000 to day 1 12:00:00.097
+    list entries              2
+    cap                       1
+    followers                 2
+      delivered               1
+      opted out               1
+      over the cap            0
+
+    portions granted          1
+    sleepers set aside        0
+    leftovers handed off      0
+    uncertain sends checked   0
+    worker slowdowns          0
+    worker crashes            0
+    messages sent            34
+    messages lost             0
+
+    """
   with_tool(() => { expect account_of(campaign) == expected })
 }
 
@@ -454,12 +441,29 @@ test "an opt-out at the very moment of the campaign's end counts" with scenarios
       "opt_outs": \{"a": 0, "b": 1}
     }
     """
-  expected = Printed {
-    lines: ["a\topted out", "b\tover the cap", "c\tover the cap"],
-    span: "day 1 12:00:00.000 to day 1 12:00:00.000",
-    totals: [3, 0, 3, 0, 1, 2, 0, 0, 0, 0, 0, 0, 16, 0],
-  }
+  expected = """
+    a\topted out
+    b\tover the cap
+    c\tover the cap
 
+    day 1 12:00:00.000 to day 1 12:00:00.000
+    list entries              3
+    cap                       0
+    followers                 3
+      delivered               0
+      opted out               1
+      over the cap            2
+
+    portions granted          0
+    sleepers set aside        0
+    leftovers handed off      0
+    uncertain sends checked   0
+    worker slowdowns          0
+    worker crashes            0
+    messages sent            16
+    messages lost             0
+
+    """
   with_tool(() => { expect account_of(campaign) == expected })
 }
 
@@ -471,36 +475,62 @@ test "an opt-out after a delivery, or after the campaign's end, doesn't count" w
       "opt_outs": \{"a": 60, "c": 3600, "d": 36000}
     }
     """
-  expected = Printed {
-    lines: [
-      "a\tdelivered\tday 1 22:00:00.068",
-      "b\tdelivered\tday 2 07:00:00.034",
-      "c\topted out",
-      "d\tover the cap",
-    ],
-    span: "day 1 22:00:00.000 to day 2 07:00:00.063",
-    totals: [4, 2, 4, 2, 1, 1, 4, 3, 0, 0, 0, 0, 75, 0],
-  }
+  expected = """
+    a\tdelivered\tday 1 22:00:00.068
+    b\tdelivered\tday 2 07:00:00.034
+    c\topted out
+    d\tover the cap
 
+    day 1 22:00:00.000 to day 2 07:00:00.063
+    list entries              4
+    cap                       2
+    followers                 4
+      delivered               2
+      opted out               1
+      over the cap            1
+
+    portions granted          4
+    sleepers set aside        3
+    leftovers handed off      0
+    uncertain sends checked   0
+    worker slowdowns          0
+    worker crashes            0
+    messages sent            75
+    messages lost             0
+
+    """
   with_tool(() => { expect account_of(campaign) == expected })
 }
 
 test "a send that's settled before its check goes out isn't counted as checked" with scenarios {
   campaign = `{"starts_at": "12:00", "cap": 6, "lists": {"a": ["a", "b", "c", "d", "e", "f"]}}`
-  options = " --seed 16811 --workers 2 --portion 1 --loss 50 --delays 30 --duplicates 50"
-  expected = Printed {
-    lines: [
-      "a\tdelivered\tday 1 12:00:10.464",
-      "b\tdelivered\tday 1 12:00:11.734",
-      "c\tdelivered\tday 1 12:00:09.610",
-      "d\tdelivered\tday 1 12:00:06.569",
-      "e\tdelivered\tday 1 12:00:11.904",
-      "f\tdelivered\tday 1 12:00:19.797",
-    ],
-    span: "day 1 12:00:00.000 to day 1 12:00:22.798",
-    totals: [6, 6, 6, 6, 0, 0, 9, 0, 0, 6, 2, 1, 408, 211],
-  }
+  options = "--seed 16811 --workers 2 --portion 1 --loss 50 --delays 30 --duplicates 50"
+  expected = """
+    a\tdelivered\tday 1 12:00:10.464
+    b\tdelivered\tday 1 12:00:11.734
+    c\tdelivered\tday 1 12:00:09.610
+    d\tdelivered\tday 1 12:00:06.569
+    e\tdelivered\tday 1 12:00:11.904
+    f\tdelivered\tday 1 12:00:19.797
 
+    day 1 12:00:00.000 to day 1 12:00:22.798
+    list entries               6
+    cap                        6
+    followers                  6
+      delivered                6
+      opted out                0
+      over the cap             0
+
+    portions granted           9
+    sleepers set aside         0
+    leftovers handed off       0
+    uncertain sends checked    6
+    worker slowdowns           2
+    worker crashes             1
+    messages sent            408
+    messages lost            211
+
+    """
   with_tool(() => { expect account_of(campaign, options) == expected })
 }
 
@@ -515,8 +545,8 @@ test "--outcomes prints only each follower's name and outcome" with scenarios {
   expected = "{minjun_decomposed}\tdelivered\nc\tover the cap\nb\topted out\n"
   nobody = `{"starts_at": "12:00", "cap": 1, "lists": {}}`
   with_tool(() => {
-    expect run_command("run - --outcomes", input: campaign) == CommandResult { stdout: expected }
-    expect run_command("run - --outcomes", input: nobody) == CommandResult {}
+    expect outcomes_of(campaign) == expected
+    expect outcomes_of(nobody) == ""
   })
 }
 
@@ -527,14 +557,6 @@ test "--outcomes is refused with --followers or --trace" with scenarios {
     expect run_command("run bakery.json --outcomes {others}")
       == CommandResult { exit_code: 2, stderr }
   })
-}
-
-const no_faults = "--loss 0 --duplicates 0 --delays 0 --outages 0 --slowdowns 0 --crashes 0"
-
-fn outcomes_of(campaign: Str, options: Str = no_faults) -> Text {
-  outcome = run_command("run - --outcomes {options}", input: campaign)
-  expect outcome.exit_code == 0 and outcome.stderr == ""
-  outcome.stdout
 }
 
 test "night consent in any spelling lifts the sending hours, but not quiet hours" with scenarios {
@@ -549,7 +571,7 @@ test "night consent in any spelling lifts the sending hours, but not quiet hours
     }
     """
   expected = "서연\tdelivered\n지우\tover the cap\n{minjun}\tdelivered\n{doyun}\tover the cap\n"
-  with_tool(() => { expect outcomes_of(campaign) == expected })
+  with_tool(() => { expect outcomes_of(campaign, no_faults) == expected })
 }
 
 test "someone is unreachable just if no time of day is open for them" with scenarios {
@@ -566,8 +588,9 @@ test "someone is unreachable just if no time of day is open for them" with scena
     """
   expected = "a\tunreachable\nb\tdelivered\nc\tdelivered\nd\topted out\ne\tdelivered\n"
   with_tool(() => {
-    expect outcomes_of(campaign) == expected
-    expect account_of(campaign, " {no_faults}").totals[2..8] == [5, 3, 1, 0, 1, 0]
+    expect outcomes_of(campaign, no_faults) == expected
+    expect head_count(account_of(campaign, no_faults))
+      == HeadCount { followers: 5, delivered: 3, opted_out: 1, unreachable: 1 }
   })
 }
 
@@ -576,10 +599,10 @@ fn noon_campaign(fields: Str) -> Text {
 }
 
 test "night consent has no effect without sending hours" with scenarios {
-  command = "run - --followers --trace"
+  options = "--followers --trace"
   with_tool(() => {
-    expect run_command(command, input: noon_campaign(`, "night_consent": ["a", "a"]`))
-      == CommandResult { stdout: run_command(command, input: noon_campaign("")).stdout }
+    expect output_of(noon_campaign(`, "night_consent": ["a", "a"]`), options)
+      == output_of(noon_campaign(""), options)
   })
 }
 
@@ -598,8 +621,8 @@ test "a bad value for when to send exits with 1, and names its field" with scena
     ("ends_at", "null"),
   )
   with_tool(() => {
-    outcome = run_command("run -", input: noon_campaign(", \"{field}\": {value}"))
-    expect outcome.exit_code == 1 and outcome.stdout == "" and outcome.stderr.contains(field)
+    ended = run_campaign(noon_campaign(", \"{field}\": {value}"))
+    expect ended.exit_code == 1 and ended.stdout == "" and ended.stderr.contains(field)
   })
 }
 
@@ -616,8 +639,9 @@ test "a campaign waits for those who wake before the deadline, and no longer" wi
     """
   expected = "a\tdelivered\nb\tdelivered\nc\tout of time\nd\topted out\ne\tout of time\n"
   with_tool(() => {
-    expect outcomes_of(campaign) == expected
-    expect account_of(campaign, " {no_faults}").totals[2..8] == [5, 2, 1, 0, 0, 2]
+    expect outcomes_of(campaign, no_faults) == expected
+    expect head_count(account_of(campaign, no_faults))
+      == HeadCount { followers: 5, delivered: 2, opted_out: 1, out_of_time: 2 }
   })
 }
 
@@ -631,10 +655,9 @@ test "sending hours, consent and a deadline hold together on a faulty network" w
       "opt_outs": \{"f": 0}
     }
     """
-  options = "--seed 7 --workers 2 --portion 2 --loss 30 --duplicates 30 --delays 30 --crashes 40"
   expected =
     "a\tout of time\nb\tdelivered\nc\tdelivered\nd\tout of time\ne\tunreachable\nf\topted out\n"
-  with_tool(() => { expect outcomes_of(campaign, options) == expected })
+  with_tool(() => { expect outcomes_of(campaign, faulty_network) == expected })
 }
 
 test "each follower has the first outcome that applies, and the totals have all five"
@@ -671,9 +694,7 @@ test "each follower has the first outcome that applies, and the totals have all 
     messages lost             0
 
     """
-  with_tool(() => {
-    expect run_command("run - --followers", input: campaign) == CommandResult { stdout: expected }
-  })
+  with_tool(() => { expect account_of(campaign) == expected })
 }
 
 test "the trace gives the first reason that an offer's timing is wrong" with scenarios {
@@ -694,8 +715,7 @@ test "the trace gives the first reason that an offer's timing is wrong" with sce
   })
 
   with_tool(() => {
-    output =
-      run_command("run - --trace --workers 1 --portion 6100 {no_faults}", input: campaign).stdout
+    output = output_of(campaign, "--trace --workers 1 --portion 6100 {no_faults}")
     refusals = output.lines().filter(line => line.contains("refused"))
     expect refusals.size > 0 and refusals.all(line => line.ends_with("): refused {reason}"))
   })
@@ -713,8 +733,9 @@ test "a place is kept for a reserved sleeper, however often and however they're 
     }
     """
   with_tool(() => {
-    expect outcomes_of(campaign) == "민준\tdelivered\n지우\tover the cap\n{seoyeon}\tdelivered\n"
-    lines = account_of(campaign, " {no_faults}").lines
+    expect outcomes_of(campaign, no_faults)
+      == "민준\tdelivered\n지우\tover the cap\n{seoyeon}\tdelivered\n"
+    lines = account_of(campaign, no_faults).lines()
     expect lines[0].contains("day 1 22:00:00") and lines[2].contains("day 2 07:00:00")
   })
 }
@@ -726,13 +747,12 @@ test "the whole cap can be reserved, in any order, on a faulty network" with sce
       "quiet_hours": \{"c": "11:00-14:00"}, "reserved": ["d", "c"]
     }
     """
-  options = "--seed 7 --workers 2 --portion 2 --loss 30 --duplicates 30 --delays 30 --crashes 40"
   expected = "a\tover the cap\nb\tover the cap\nc\tdelivered\nd\tdelivered\n"
-  traced = "run - --trace {options}"
+  reordered = campaign.replace(`["d", "c"]`, `["c", "d"]`)
+  traced = "--trace {faulty_network}"
   with_tool(() => {
-    expect outcomes_of(campaign, options) == expected
-    expect run_command(traced, input: campaign.replace(`["d", "c"]`, `["c", "d"]`))
-      == run_command(traced, input: campaign)
+    expect outcomes_of(campaign, faulty_network) == expected
+    expect output_of(reordered, traced) == output_of(campaign, traced)
   })
 }
 
@@ -746,7 +766,7 @@ test "the places that aren't reserved go to others who are awake and willing" wi
     """
   expected =
     "a\topted out\nb\tover the cap\nc\tdelivered\nd\tdelivered\ne\tover the cap\nf\tdelivered\n"
-  with_tool(() => { expect outcomes_of(campaign) == expected })
+  with_tool(() => { expect outcomes_of(campaign, no_faults) == expected })
 }
 
 test "a reserved place is kept until the sending hours begin" with scenarios {
@@ -758,7 +778,7 @@ test "a reserved place is kept until the sending hours begin" with scenarios {
     }
     """
   expected = "a\tover the cap\nb\tdelivered\nc\tover the cap\nd\tdelivered\n"
-  with_tool(() => { expect outcomes_of(campaign) == expected })
+  with_tool(() => { expect outcomes_of(campaign, no_faults) == expected })
 }
 
 test "a reserved place that its owner can't use goes to somebody else" with scenarios {
@@ -774,7 +794,7 @@ test "a reserved place that its owner can't use goes to somebody else" with scen
     }
     """
   with_tool(() => {
-    expect outcomes_of(campaign) == "a\tdelivered\nb\t{outcome}\n"
+    expect outcomes_of(campaign, no_faults) == "a\tdelivered\nb\t{outcome}\n"
   })
 }
 
@@ -786,10 +806,10 @@ test "reserving nobody changes nothing" with scenarios {
     }
     """
   campaign = plain.trim_suffix("}") + `, "reserved": []}`
-  command = "run - --followers --trace"
+  options = "--followers --trace"
   with_tool(() => {
-    expect outcomes_of(campaign) == "a\tover the cap\nb\tdelivered\n"
-    expect run_command(command, input: campaign) == run_command(command, input: plain)
+    expect outcomes_of(campaign, no_faults) == "a\tover the cap\nb\tdelivered\n"
+    expect output_of(campaign, options) == output_of(plain, options)
   })
 }
 
@@ -800,17 +820,14 @@ test "reserving too many people, or someone on no list, exits with 1" with scena
   )
   campaign =
     `{"starts_at": "12:00", "cap": 1, "lists": {"x": ["a", "b"]}, "reserved": ` + value + "}"
-  with_tool(() => {
-    expect run_command("run -", input: campaign)
-      == CommandResult { exit_code: 1, stderr: "broadcast: invalid campaign: {message}\n" }
-  })
+  with_tool(() => { expect run_campaign(campaign) == refusal(message) })
 }
 
 test "a malformed list of reserved people exits with 1, and names its field" with scenarios {
   value = each(`"a"`, "null", `["a", 1]`, `[null]`, `{"a": true}`)
   with_tool(() => {
-    outcome = run_command("run -", input: noon_campaign(", \"reserved\": {value}"))
-    expect outcome.exit_code == 1 and outcome.stdout == "" and outcome.stderr.contains("reserved")
+    ended = run_campaign(noon_campaign(", \"reserved\": {value}"))
+    expect ended.exit_code == 1 and ended.stdout == "" and ended.stderr.contains("reserved")
   })
 }
 
@@ -830,10 +847,8 @@ test "reserved places and the other places go where a plain model says" (
   roles = guests.map(((role, _)) => role)
   cap = reserved.size + spare_places
   campaign = campaign_text(roles, cap).trim_suffix("}") + ", \"reserved\": {json.encode(reserved)}}"
-  faults = "--loss 20 --duplicates 20 --delays 10 --slowdowns 30 --crashes 30"
-  command = "run - --followers --workers 3 --portion 2 --seed {seed} {faults}"
   with_tool(() => {
-    output = run_command(command, input: campaign).stdout
+    output = account_of(campaign, "{storm} --seed {seed}")
     lines = output.lines()
 
     // Tonight the others have the spare places, and those of the reserved who are already gone.
@@ -856,10 +871,6 @@ test "reserved places and the other places go where a plain model says" (
   })
 }
 
-fn refusal(message: Str) -> CommandResult {
-  CommandResult { exit_code: 1, stderr: "broadcast: invalid campaign: {message}\n" }
-}
-
 const padded = "can't begin or end with white space, U+200B, U+2060 or U+FEFF"
 
 test "a padded name is refused, whether or not another name resembles it" with scenarios {
@@ -872,7 +883,7 @@ test "a padded name is refused, whether or not another name resembles it" with s
   )
   campaign = `{"starts_at": "12:00", "cap": 5, ` + fields + "}"
   with_tool(() => {
-    expect run_command("run -", input: campaign) == refusal("\"lists.{entry}\": {padded}")
+    expect run_campaign(campaign) == refusal("\"lists.{entry}\": {padded}")
   })
 }
 
@@ -885,7 +896,7 @@ test "no place is kept for a sleeper who opted out before the start" with scenar
     }
     """
   with_tool(() => {
-    expect outcomes_of(campaign) == "a\topted out\nb\tdelivered\n"
+    expect outcomes_of(campaign, no_faults) == "a\topted out\nb\tdelivered\n"
   })
 }
 
@@ -898,9 +909,8 @@ test "an opt-out at 0 frees a place before the sending hours, on a faulty networ
       "opt_outs": \{"a": 0, "b": 50000}, "quiet_hours": \{"c": "02:00-12:00"}
     }
     """
-  options = "--seed 7 --workers 2 --portion 2 --loss 30 --duplicates 30 --delays 30 --crashes 40"
   expected = "a\topted out\nb\tdelivered\nc\tdelivered\nd\tover the cap\n"
-  with_tool(() => { expect outcomes_of(campaign, options) == expected })
+  with_tool(() => { expect outcomes_of(campaign, faulty_network) == expected })
 }
 
 test "someone who opted out before the start still counts toward too many reserved" with scenarios {
@@ -911,8 +921,7 @@ test "someone who opted out before the start still counts toward too many reserv
     }
     """
   with_tool(() => {
-    expect run_command("run -", input: campaign)
-      == refusal("reserved names more people (2) than the cap (1)")
+    expect run_campaign(campaign) == refusal("reserved names more people (2) than the cap (1)")
   })
 }
 
@@ -928,9 +937,11 @@ test "someone reserved who sleeps until the deadline is out of time, though the 
     """
   expected = "a\tout of time\nb\tunreachable\nc\tdelivered\nd\tdelivered\ne\tover the cap\n"
   with_tool(() => {
-    expect outcomes_of(campaign) == expected
-    printed = account_of(campaign, " {no_faults}")
-    expect printed.lines[0] == "a\tout of time" and printed.totals[2..8] == [5, 2, 0, 1, 1, 1]
+    expect outcomes_of(campaign, no_faults) == expected
+    account = account_of(campaign, no_faults)
+    expect account.lines()[0] == "a\tout of time"
+    expect head_count(account)
+      == HeadCount { followers: 5, delivered: 2, over_cap: 1, unreachable: 1, out_of_time: 1 }
   })
 }
 
@@ -971,9 +982,7 @@ test "a refusal shows a name that the JSON writes with escapes" with scenarios {
     (`"lists": {}, "quiet_hours": {"a \"b\"": ""}`, `"quiet_hours.a \"b\"": ` + bad_hours),
   )
   campaign = `{"starts_at": "12:00", "cap": 1, ` + fields + "}"
-  with_tool(() => {
-    expect run_command("run -", input: campaign) == refusal(message)
-  })
+  with_tool(() => { expect run_campaign(campaign) == refusal(message) })
 }
 
 // Returns a JSON string in which every character is a `\u` escape, or a pair of them.
@@ -1011,7 +1020,7 @@ fn check_refusals_show(name: Str) {
       for written in [quoted, fully_escaped(name)] {
         // If an unknown field's name has quotes inside it, the decoder points to the last of them.
         column = 3 + written[..written.size - 1].cut_last('"').0.char_count()
-        expect run_command("run -", input: campaign.replace("NAME", written))
+        expect run_campaign(campaign.replace("NAME", written))
           == refusal(message.replace("column 3", "column {column}").replace("NAME", shown))
       }
     }
@@ -1035,7 +1044,7 @@ test "escapes don't make a refusal cut a name any shorter" with scenarios {
       name = "민".repeat(length)
       shown = if length <= 33 { name } else { "민".repeat(33) + "..." }
       for (campaign, message) in faults_at_a_key {
-        expect run_command("run -", input: campaign.replace("NAME", fully_escaped(name)))
+        expect run_campaign(campaign.replace("NAME", fully_escaped(name)))
           == refusal(message.replace("NAME", shown))
       }
     }
@@ -1050,5 +1059,5 @@ test "--outcomes never quotes a name, and keeps the spaces inside it" with scena
     }
     """
   expected = "\"지우\tdelivered\n김 민준\topted out\n김민준\tdelivered\n"
-  with_tool(() => { expect outcomes_of(campaign) == expected })
+  with_tool(() => { expect outcomes_of(campaign, no_faults) == expected })
 }
