@@ -1,7 +1,6 @@
 import random
-import ./helpers { any_time, at, quiet }
+import ./helpers { any_time, at, noon, quiet }
 
-const noon = at("12:00")
 const one_at_a_time = Layout { workers: 2, inboxes: 2, portion_size: 1 }
 
 // Delivers a message that has to exist, and returns the reply.

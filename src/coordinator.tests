@@ -1,6 +1,4 @@
-import ./helpers { any_time, at, no_time, quiet, sending, ticket }
-
-const noon = at("12:00")
+import ./helpers { any_time, at, no_time, noon, quiet, sending, ticket }
 
 // There are five followers, in portions of two. Follower 1 sleeps until 13:00.
 fn five_followers(cap: Size) -> Coordinator {

@@ -4,7 +4,11 @@ import ./campaign { Form, Name }
 import ./clock { Deadline, TimeOfDay, stamp }
 import ./command { HeadCount, account_of, faulty_network, head_count, no_faults, outcomes_of }
 import ./command { output_of, printed_total, refusal, run_campaign }
-import ./helpers { at, hours }
+import ./helpers { SmallCap, SparePlaces, at, doyun, doyun_decomposed, hours, jiwoo }
+import ./helpers {
+  jiwoo_decomposed, json_object, minjun, minjun_decomposed, noon_campaign, seoyeon,
+}
+import ./helpers { seoyeon_decomposed }
 
 const bakery: [u8] = embed "../examples/bakery.json"
 
@@ -55,15 +59,15 @@ test "the seed decides the run" with scenarios {
 }
 
 test "an invalid campaign exits with 1, and says where" with scenarios {
-  start = `{"starts_at": "20:00", "cap": 1, "lists": {"all": ["민준"]}, `
-  (rest, message) = each(
-    (`"opt_outs": {"서연": 0}}`, `opt_outs names "서연", who isn't on any list`),
+  (field, message) = each(
+    (`"opt_outs": {"서연": 0}`, `opt_outs names "서연", who isn't on any list`),
     (
-      `"quiet_hours": {"민준": "9-5"}}`,
+      `"quiet_hours": {"민준": "9-5"}`,
       `"quiet_hours.민준": must be two different times, as in 21:00-08:00`,
     ),
   )
-  with_tool(() => { expect run_campaign(start + rest) == refusal(message) })
+  campaign = noon_campaign([`"lists": {"all": ["민준"]}`, field])
+  with_tool(() => { expect run_campaign(campaign) == refusal(message) })
 }
 
 test "a missing file or a bad option exits with 2" with scenarios {
@@ -174,7 +178,7 @@ table Role  | quiet: Str?   | opt_out: Int? | if_reached: Str {
   restless  | "22:00-07:00" | 28_800        | "opted out"
 }
 
-fn campaign_text(roles: [Role], cap: Int) -> Text {
+fn campaign_fields(roles: [Role], cap: Int) -> Text {
   var names = List<Text>(), quiet = List<Text>(), opt_outs = List<Text>()
   for number, role in roles {
     name = json.quote("손님{number}")
@@ -184,12 +188,10 @@ fn campaign_text(roles: [Role], cap: Int) -> Text {
   }
 
   """
-    \{
-      "starts_at": "23:00", "cap": {cap},
-      "lists": \{"some": [{names.first_items(2).join(",")}], "all": [{names.join(",")}]},
-      "quiet_hours": \{{quiet.join(",")}},
-      "opt_outs": \{{opt_outs.join(",")}}
-    }
+    "starts_at": "23:00", "cap": {cap},
+    "lists": \{"some": [{names.first_items(2).join(",")}], "all": [{names.join(",")}]},
+    "quiet_hours": \{{quiet.join(",")}},
+    "opt_outs": \{{opt_outs.join(",")}}
     """
 }
 
@@ -197,12 +199,12 @@ const storm =
   "--workers 3 --portion 2 --loss 20 --duplicates 20 --delays 10 --slowdowns 30 --crashes 30"
 
 type Roles = List<Role> where it.size <= 16
-type SmallCap = Int where 0 <= it <= 16
 
 test "the printed account agrees with a plain model" (roles: Roles, cap: SmallCap, seed: u32)
     with scenarios {
+  campaign = json_object([campaign_fields(roles, cap)])
   with_tool(() => {
-    output = account_of(campaign_text(roles, cap), "{storm} --seed {seed}")
+    output = account_of(campaign, "{storm} --seed {seed}")
     lines = copy output.lines()[..roles.size]
     willing = roles.count(role => role.if_reached.starts_with("delivered"))
     end = output.cut_text(" to ").1?.cut('\n').0 else panic("the account has an end")
@@ -223,10 +225,6 @@ test "the printed account agrees with a plain model" (roles: Roles, cap: SmallCa
     }
   })
 }
-
-// Names in two spellings that look the same, written as escapes so that no editor can merge them.
-const minjun = "\u{bbfc}\u{c900}"
-const minjun_decomposed = "\u{1106}\u{1175}\u{11ab}\u{110c}\u{116e}\u{11ab}"
 
 test "an opt-out covers a person however each list spells them" with scenarios {
   campaign = """
@@ -261,10 +259,6 @@ test "an opt-out covers a person however each list spells them" with scenarios {
 }
 
 test "a person keeps their first spelling, and case or width makes another person" with scenarios {
-  seoyeon = "\u{c11c}\u{c5f0}"
-  seoyeon_decomposed = "\u{1109}\u{1165}\u{110b}\u{1167}\u{11ab}"
-  jiwoo = "\u{c9c0}\u{c6b0}"
-  jiwoo_decomposed = "\u{110c}\u{1175}\u{110b}\u{116e}"
   campaign = """
     \{
       "starts_at": "22:00", "cap": 5,
@@ -560,8 +554,6 @@ test "--outcomes is refused with --followers or --trace" with scenarios {
 }
 
 test "night consent in any spelling lifts the sending hours, but not quiet hours" with scenarios {
-  doyun = "\u{b3c4}\u{c724}"
-  doyun_decomposed = "\u{1103}\u{1169}\u{110b}\u{1172}\u{11ab}"
   campaign = """
     \{
       "starts_at": "22:00", "cap": 2, "lists": \{"a": ["서연", "지우", "{minjun}", "{doyun}"]},
@@ -594,19 +586,15 @@ test "someone is unreachable just if no time of day is open for them" with scena
   })
 }
 
-fn noon_campaign(fields: Str) -> Text {
-  `{"starts_at": "12:00", "cap": 1, "lists": {"a": ["a"]}` + fields + "}"
-}
-
 test "night consent has no effect without sending hours" with scenarios {
-  options = "--followers --trace"
+  lists = `"lists": {"a": ["a"]}`
+  campaign = noon_campaign([lists, `"night_consent": ["a", "a"]`])
   with_tool(() => {
-    expect output_of(noon_campaign(`, "night_consent": ["a", "a"]`), options)
-      == output_of(noon_campaign(""), options)
+    expect account_of(campaign, "--trace") == account_of(noon_campaign([lists]), "--trace")
   })
 }
 
-test "a bad value for when to send exits with 1, and names its field" with scenarios {
+test "a bad value in an optional field exits with 1, and names the field" with scenarios {
   (field, value) = each(
     ("sending_hours", `"08:00-08:00"`),
     ("sending_hours", `"8-21"`),
@@ -619,9 +607,14 @@ test "a bad value for when to send exits with 1, and names its field" with scena
     ("ends_at", `"day 1 11:59"`),
     ("ends_at", `"day 1000 12:00"`),
     ("ends_at", "null"),
+    ("reserved", `"a"`),
+    ("reserved", "null"),
+    ("reserved", `["a", 1]`),
+    ("reserved", `[null]`),
+    ("reserved", `{"a": true}`),
   )
   with_tool(() => {
-    ended = run_campaign(noon_campaign(", \"{field}\": {value}"))
+    ended = run_campaign(noon_campaign([`"lists": {"a": ["a"]}`, "\"{field}\": {value}"]))
     expect ended.exit_code == 1 and ended.stdout == "" and ended.stderr.contains(field)
   })
 }
@@ -723,8 +716,6 @@ test "the trace gives the first reason that an offer's timing is wrong" with sce
 
 test "a place is kept for a reserved sleeper, however often and however they're spelled"
     with scenarios {
-  seoyeon = "\u{c11c}\u{c5f0}"
-  seoyeon_decomposed = "\u{1109}\u{1165}\u{110b}\u{1167}\u{11ab}"
   campaign = """
     \{
       "starts_at": "22:00", "cap": 2, "lists": \{"a": ["민준", "지우", "{seoyeon}"]},
@@ -799,17 +790,14 @@ test "a reserved place that its owner can't use goes to somebody else" with scen
 }
 
 test "reserving nobody changes nothing" with scenarios {
-  plain = """
-    \{
-      "starts_at": "22:00", "cap": 1, "lists": \{"x": ["a", "b"]},
-      "quiet_hours": \{"a": "21:00-07:00"}
-    }
+  fields = """
+    "starts_at": "22:00", "cap": 1, "lists": \{"x": ["a", "b"]},
+    "quiet_hours": \{"a": "21:00-07:00"}
     """
-  campaign = plain.trim_suffix("}") + `, "reserved": []}`
-  options = "--followers --trace"
+  campaign = json_object([fields, `"reserved": []`])
   with_tool(() => {
     expect outcomes_of(campaign, no_faults) == "a\tover the cap\nb\tdelivered\n"
-    expect output_of(campaign, options) == output_of(plain, options)
+    expect account_of(campaign, "--trace") == account_of(json_object([fields]), "--trace")
   })
 }
 
@@ -818,25 +806,15 @@ test "reserving too many people, or someone on no list, exits with 1" with scena
     (`["a", "b"]`, "reserved names more people (2) than the cap (1)"),
     (`["z"]`, `reserved names "z", who isn't on any list`),
   )
-  campaign =
-    `{"starts_at": "12:00", "cap": 1, "lists": {"x": ["a", "b"]}, "reserved": ` + value + "}"
+  campaign = noon_campaign([`"lists": {"x": ["a", "b"]}`, "\"reserved\": {value}"])
   with_tool(() => { expect run_campaign(campaign) == refusal(message) })
 }
 
-test "a malformed list of reserved people exits with 1, and names its field" with scenarios {
-  value = each(`"a"`, "null", `["a", 1]`, `[null]`, `{"a": true}`)
-  with_tool(() => {
-    ended = run_campaign(noon_campaign(", \"reserved\": {value}"))
-    expect ended.exit_code == 1 and ended.stdout == "" and ended.stderr.contains("reserved")
-  })
-}
-
 type Guests = List<(Role, Bool)> where it.size <= 16
-type Spare = Int where 0 <= it <= 4
 
 test "reserved places and the other places go where a plain model says" (
   guests: Guests,
-  spare_places: Spare,
+  spare_places: SparePlaces,
   seed: u32,
 ) with scenarios {
   var reserved = List<Text>()
@@ -846,7 +824,7 @@ test "reserved places and the other places go where a plain model says" (
 
   roles = guests.map(((role, _)) => role)
   cap = reserved.size + spare_places
-  campaign = campaign_text(roles, cap).trim_suffix("}") + ", \"reserved\": {json.encode(reserved)}}"
+  campaign = json_object([campaign_fields(roles, cap), "\"reserved\": {json.encode(reserved)}"])
   with_tool(() => {
     output = account_of(campaign, "{storm} --seed {seed}")
     lines = output.lines()
@@ -881,7 +859,7 @@ test "a padded name is refused, whether or not another name resembles it" with s
     ),
     (`"lists": {"regulars": ["\ufeff\ubbfc\uc900", "\uc11c\uc5f0"]}`, "regulars[0]"),
   )
-  campaign = `{"starts_at": "12:00", "cap": 5, ` + fields + "}"
+  campaign = json_object([`"starts_at": "12:00", "cap": 5`, fields])
   with_tool(() => {
     expect run_campaign(campaign) == refusal("\"lists.{entry}\": {padded}")
   })
@@ -981,7 +959,7 @@ test "a refusal shows a name that the JSON writes with escapes" with scenarios {
     ),
     (`"lists": {}, "quiet_hours": {"a \"b\"": ""}`, `"quiet_hours.a \"b\"": ` + bad_hours),
   )
-  campaign = `{"starts_at": "12:00", "cap": 1, ` + fields + "}"
+  campaign = noon_campaign([fields])
   with_tool(() => { expect run_campaign(campaign) == refusal(message) })
 }
 

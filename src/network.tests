@@ -1,6 +1,4 @@
-import ./helpers { at }
-
-const noon = at("12:00")
+import ./helpers { noon }
 
 test "with no faults, a message arrives once and soon" (seed: u64) {
   var network = Network(Faults {}, seed)

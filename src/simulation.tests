@@ -1,5 +1,5 @@
 import ./clock { DailyHours }
-import ./helpers { at, hours }
+import ./helpers { SparePlaces, at, hours }
 
 const start = at("20:59") + 59s
 
@@ -297,11 +297,9 @@ test "a crowd in a storm keeps to each kind of sending hours and deadline" {
   }
 }
 
-type Spare = Int where 0 <= it <= 4
-
 test "any campaign keeps a place for each reserved person whom it could still reach" (
   people: List<(Subject, Bool)>,
-  spare_places: Spare,
+  spare_places: SparePlaces,
   terms: Terms,
   sizes: (Few, Few, Several),
   is_stormy: Bool,

@@ -1,6 +1,4 @@
-import ./helpers { any_time, at, quiet, sending, ticket }
-
-const noon = at("12:00")
+import ./helpers { any_time, noon, quiet, sending, ticket }
 
 // Follower 1 is asleep at noon.
 fn grant(portion: PortionId) -> Grant {
