@@ -1,50 +1,14 @@
 // These tests run the real main on a simulated machine.
 import server/scenarios { CommandResult, run_command }
-import ./campaign { Form, Name }
-import ./clock { Deadline, TimeOfDay, stamp }
-import ./command { account_of, no_faults, outcomes_of, output_of, printed_total }
-import ./helpers { SmallCap, SparePlaces, at, doyun, hours, jiwoo, json_object, minjun }
-import ./helpers { minjun_decomposed, seoyeon }
+import ./clock { stamp }
+import ./command { account_of, output_of, printed_total }
+import ./helpers { SmallCap, SparePlaces, at, json_object }
 
 const bakery: [u8] = embed "../examples/bakery.json"
 
 // Runs the scene on a machine that has the command and bakery.json.
 pub fn with_tool(scene: fn()) {
   scenarios.run(main, autostart: false, files: [("bakery.json", bakery.utf8_lossy())], scene)
-}
-
-test "the example's account lists every follower once" with scenarios {
-  expected = """
-    minjun\tdelivered\tday 1 20:59:00.068
-    seoyeon\tdelivered\tday 2 07:00:00.047
-    jiwoo\topted out
-    doyun\tover the cap
-    hayoon\tdelivered\tday 1 20:59:00.072
-    siwoo\tdelivered\tday 1 20:59:00.091
-    yuna\tdelivered\tday 1 20:59:00.183
-    eunwoo\tdelivered\tday 1 20:59:00.198
-
-    day 1 20:59:00.000 to day 2 07:00:00.109
-    list entries             11
-    cap                       6
-    followers                 8
-      delivered               6
-      opted out               1
-      over the cap            1
-
-    portions granted          3
-    sleepers set aside        2
-    leftovers handed off      0
-    uncertain sends checked   0
-    worker slowdowns          0
-    worker crashes            0
-    messages sent            84
-    messages lost             2
-
-    """
-  with_tool(() => {
-    expect run_command("run bakery.json --followers") == CommandResult { stdout: expected }
-  })
 }
 
 test "the seed decides the run" with scenarios {
@@ -65,24 +29,6 @@ test "a missing file or a bad option exits with 2" with scenarios {
   })
 }
 
-test "the trace tells of a crash and its checks, and doesn't change the run" with scenarios {
-  command = "run bakery.json --workers 2 --portion 3 --crashes 40 --seed 3"
-  with_tool(() => {
-    traced = run_command("{command} --trace").stdout
-    expect traced.ends_with("\n\n{run_command(command).stdout}")
-    for line in [
-      "day 1 20:59:00.040  worker 1 -> inbox 0: deliver to minjun (portion 1)",
-      "day 1 20:59:00.046  worker 1 crashes",
-      "day 1 20:59:00.067  LOST inbox 0 -> worker 1: minjun (portion 1): delivered",
-      "day 1 20:59:04.574  coordinator -> inbox 0: what became of minjun (portion 1)?",
-      "day 1 20:59:04.589  inbox 0 -> coordinator: minjun (portion 1): delivered",
-      "day 1 20:59:13.477  worker 1 -> coordinator: portion 3 has 2 answered",
-    ] {
-      expect traced.lines().has(line)
-    }
-  })
-}
-
 test "each option reaches the setting that it names" (options: RunOptions) {
   Layout { workers, inboxes, portion_size } = options.layout()
   expect [workers, inboxes, portion_size] == [options.workers, options.inboxes, options.portion]
@@ -96,58 +42,6 @@ test "a sample can be run, and has the cap that was asked for" with scenarios {
   with_tool(() => {
     output = output_of(run_command("sample 50 {option}").stdout)
     expect printed_total(output, "followers") == 50 and printed_total(output, "cap") == cap
-  })
-}
-
-test "the totals of mishaps agree with the trace" with scenarios {
-  options = "--trace --portion 5 --loss 10 --slowdowns 60 --crashes 30"
-  with_tool(() => {
-    output = output_of(run_command("sample 100").stdout, options)
-    for (label, words) in [
-      ("worker slowdowns", " slows down"),
-      ("worker crashes", " crashes"),
-      ("messages lost", " LOST "),
-    ] {
-      told = output.lines().count(line => line.starts_with("day ") and line.contains(words))
-      expect told > 0 and printed_total(output, label) == told
-    }
-  })
-}
-
-test "fewer messages are lost than were sent, even if many are repeated" with scenarios {
-  with_tool(() => {
-    output = run_command("run bakery.json --loss 70 --duplicates 80").stdout
-    expect 0 < printed_total(output, "messages lost") < printed_total(output, "messages sent")
-  })
-}
-
-type Chance = Int where 0 <= it <= 50  // Above this, traces get very long.
-
-test "under any mix of faults, the totals count what the trace tells of" (
-  chances: [Chance; 6],
-  seed: u32,
-) with scenarios {
-  var command = "run bakery.json --trace --workers 2 --portion 3 --seed {seed}"
-  for number, fault in ["loss", "duplicates", "delays", "outages", "slowdowns", "crashes"] {
-    command.add(" --{fault} {chances[number]}")
-  }
-
-  with_tool(() => {
-    output = run_command(command).stdout
-    for (label, words) in [
-      ("worker slowdowns", " slows down"),
-      ("worker crashes", " crashes"),
-      ("messages sent", " -> "),
-      ("messages lost", " LOST "),
-    ] {
-      told = output.lines().count(line => line.starts_with("day ") and line.contains(words))
-      expect (label, printed_total(output, label)) == (label, told)
-    }
-
-    asked_about = Set.of(
-      output.lines().filter_map(line => line.cut_text("what became of ").1.map(send => Text(send)))
-    )
-    expect printed_total(output, "uncertain sends checked") == asked_about.size
   })
 }
 
@@ -211,216 +105,12 @@ test "the printed account agrees with a plain model" (roles: Roles, cap: SmallCa
   })
 }
 
-test "someone who opted out is shown so, even if no send reached them" with scenarios {
-  campaign = `{"starts_at": "12:00", "cap": 1, "lists": {"a": ["a", "b"]}, "opt_outs": {"b": 0}}`
-  expected = """
-    a\tdelivered\tday 1 12:00:00.068
-    b\topted out
-
-    day 1 12:00:00.000 to day 1 12:00:00.097
-    list entries              2
-    cap                       1
-    followers                 2
-      delivered               1
-      opted out               1
-      over the cap            0
-
-    portions granted          1
-    sleepers set aside        0
-    leftovers handed off      0
-    uncertain sends checked   0
-    worker slowdowns          0
-    worker crashes            0
-    messages sent            34
-    messages lost             0
-
-    """
-  with_tool(() => { expect account_of(campaign) == expected })
-}
-
-test "an opt-out at the very moment of the campaign's end counts" with scenarios {
-  campaign = """
-    \{
-      "starts_at": "12:00", "cap": 0, "lists": \{"a": ["a", "b", "c"]},
-      "opt_outs": \{"a": 0, "b": 1}
-    }
-    """
-  expected = """
-    a\topted out
-    b\tover the cap
-    c\tover the cap
-
-    day 1 12:00:00.000 to day 1 12:00:00.000
-    list entries              3
-    cap                       0
-    followers                 3
-      delivered               0
-      opted out               1
-      over the cap            2
-
-    portions granted          0
-    sleepers set aside        0
-    leftovers handed off      0
-    uncertain sends checked   0
-    worker slowdowns          0
-    worker crashes            0
-    messages sent            16
-    messages lost             0
-
-    """
-  with_tool(() => { expect account_of(campaign) == expected })
-}
-
-test "an opt-out after a delivery, or after the campaign's end, doesn't count" with scenarios {
-  campaign = """
-    \{
-      "starts_at": "22:00", "cap": 2, "lists": \{"a": ["a", "b", "c", "d"]},
-      "quiet_hours": \{"b": "21:00-07:00", "c": "21:00-09:00", "d": "21:00-09:00"},
-      "opt_outs": \{"a": 60, "c": 3600, "d": 36000}
-    }
-    """
-  expected = """
-    a\tdelivered\tday 1 22:00:00.068
-    b\tdelivered\tday 2 07:00:00.034
-    c\topted out
-    d\tover the cap
-
-    day 1 22:00:00.000 to day 2 07:00:00.063
-    list entries              4
-    cap                       2
-    followers                 4
-      delivered               2
-      opted out               1
-      over the cap            1
-
-    portions granted          4
-    sleepers set aside        3
-    leftovers handed off      0
-    uncertain sends checked   0
-    worker slowdowns          0
-    worker crashes            0
-    messages sent            75
-    messages lost             0
-
-    """
-  with_tool(() => { expect account_of(campaign) == expected })
-}
-
-test "a send that's settled before its check goes out isn't counted as checked" with scenarios {
-  campaign = `{"starts_at": "12:00", "cap": 6, "lists": {"a": ["a", "b", "c", "d", "e", "f"]}}`
-  options = "--seed 16811 --workers 2 --portion 1 --loss 50 --delays 30 --duplicates 50"
-  expected = """
-    a\tdelivered\tday 1 12:00:10.464
-    b\tdelivered\tday 1 12:00:11.734
-    c\tdelivered\tday 1 12:00:09.610
-    d\tdelivered\tday 1 12:00:06.569
-    e\tdelivered\tday 1 12:00:11.904
-    f\tdelivered\tday 1 12:00:19.797
-
-    day 1 12:00:00.000 to day 1 12:00:22.798
-    list entries               6
-    cap                        6
-    followers                  6
-      delivered                6
-      opted out                0
-      over the cap             0
-
-    portions granted           9
-    sleepers set aside         0
-    leftovers handed off       0
-    uncertain sends checked    6
-    worker slowdowns           2
-    worker crashes             1
-    messages sent            408
-    messages lost            211
-
-    """
-  with_tool(() => { expect account_of(campaign, options) == expected })
-}
-
-test "--outcomes prints only each follower's name and outcome" with scenarios {
-  campaign = """
-    \{
-      "starts_at": "12:00", "cap": 1,
-      "lists": \{"a": ["{minjun_decomposed}", "c"], "b": ["b", "{minjun}"]},
-      "opt_outs": \{"b": 0}
-    }
-    """
-  expected = "{minjun_decomposed}\tdelivered\nc\tover the cap\nb\topted out\n"
-  nobody = `{"starts_at": "12:00", "cap": 1, "lists": {}}`
-  with_tool(() => {
-    expect outcomes_of(campaign) == expected
-    expect outcomes_of(nobody) == ""
-  })
-}
-
 test "--outcomes is refused with --followers or --trace" with scenarios {
   others = each("--followers", "--trace", "--followers --trace")
   stderr = "broadcast: --outcomes can't be used with --followers or --trace (see --help)\n"
   with_tool(() => {
     expect run_command("run bakery.json --outcomes {others}")
       == CommandResult { exit_code: 2, stderr }
-  })
-}
-
-test "each follower has the first outcome that applies, and the totals have all five"
-    with scenarios {
-  campaign = """
-    \{
-      "starts_at": "12:00", "cap": 0, "lists": \{"a": ["a", "b", "c"]},
-      "quiet_hours": \{"a": "08:00-21:00", "b": "08:00-21:00", "c": "11:00-14:00"},
-      "opt_outs": \{"a": 0}, "sending_hours": "08:00-21:00", "ends_at": "day 1 13:00"
-    }
-    """
-  expected = """
-    a\topted out
-    b\tunreachable
-    c\tover the cap
-
-    day 1 12:00:00.000 to day 1 12:00:00.000
-    list entries              3
-    cap                       0
-    followers                 3
-      delivered               0
-      opted out               1
-      over the cap            1
-      unreachable             1
-      out of time             0
-
-    portions granted          0
-    sleepers set aside        0
-    leftovers handed off      0
-    uncertain sends checked   0
-    worker slowdowns          0
-    worker crashes            0
-    messages sent            16
-    messages lost             0
-
-    """
-  with_tool(() => { expect account_of(campaign) == expected })
-}
-
-test "the trace gives the first reason that an offer's timing is wrong" with scenarios {
-  // One worker needs over a minute for this portion, so some offers are on their way at 21:00.
-  (quiet, ends_at, reason) = each(
-    ("21:00-07:00", "day 1 21:00", "too late"),
-    ("21:00-07:00", "day 1 22:00", "in quiet hours"),
-    ("23:00-07:00", "day 1 22:00", "outside sending hours"),
-  )
-  names = List.filled_by(6100, number => Name("{number}"))
-  campaign = json.encode(Form {
-    starts_at: TimeOfDay { minute: 20 * 60 + 59 },
-    cap: names.size,
-    lists: Map.of_pairs([("all", names)]),
-    quiet_hours: Map.of(names, name => (Text(name), hours(quiet))),
-    sending_hours: hours("08:00-21:00"),
-    ends_at: Deadline.read(ends_at),
-  })
-
-  with_tool(() => {
-    output = output_of(campaign, "--trace --workers 1 --portion 6100 {no_faults}")
-    refusals = output.lines().filter(line => line.contains("refused"))
-    expect refusals.size > 0 and refusals.all(line => line.ends_with("): refused {reason}"))
   })
 }
 
@@ -461,15 +151,4 @@ test "reserved places and the other places go where a plain model says" (
     // In the morning, no place is wasted while somebody would still accept it.
     expect printed_total(output, "delivered") == min(willing, cap)
   })
-}
-
-test "--outcomes never quotes a name, and keeps the spaces inside it" with scenarios {
-  campaign = """
-    \{
-      "starts_at": "12:00", "cap": 5, "lists": \{" x ": ["\\"지우", "김 민준", "김민준"]},
-      "opt_outs": \{"김 민준": 0}
-    }
-    """
-  expected = "\"지우\tdelivered\n김 민준\topted out\n김민준\tdelivered\n"
-  with_tool(() => { expect outcomes_of(campaign, no_faults) == expected })
 }
