@@ -218,7 +218,10 @@ test "--outcomes prints only each follower's name and outcome" with scenarios {
     }
     """
   expected = "{minjun_decomposed}\tdelivered\nc\tover the cap\nb\topted out\n"
-  nobody = `{"starts_at": "12:00", "cap": 1, "lists": {}}`
+  nobody = each(
+    `{"starts_at": "12:00", "cap": 1, "lists": {}}`,
+    `{"starts_at": "12:00", "cap": 3, "lists": {"x": []}}`,
+  )
   with_tool(() => {
     expect outcomes_of(campaign) == expected
     expect outcomes_of(nobody) == ""

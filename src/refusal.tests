@@ -9,6 +9,11 @@ import ./main { with_tool }
 const padded = "can't begin or end with white space, U+200B, U+2060 or U+FEFF"
 const bad_hours = "must be two different times, as in 21:00-08:00"
 
+fn expect_refusal_names(at_fault: Str, fields: Str) {
+  ended = run_campaign(noon_campaign([`"lists": {"a": ["a"]}`, fields]))
+  expect ended.exit_code == 1 and ended.stdout == "" and ended.stderr.contains(at_fault)
+}
+
 test "an invalid campaign exits with 1, and says where" with scenarios {
   (field, message) = each(
     (`"opt_outs": {"서연": 0}`, `opt_outs names "서연", who isn't on any list`),
@@ -40,10 +45,16 @@ test "a bad value in an optional field exits with 1, and names the field" with s
     ("reserved", `[null]`),
     ("reserved", `{"a": true}`),
   )
-  with_tool(() => {
-    ended = run_campaign(noon_campaign([`"lists": {"a": ["a"]}`, "\"{field}\": {value}"]))
-    expect ended.exit_code == 1 and ended.stdout == "" and ended.stderr.contains(field)
-  })
+  with_tool(() => { expect_refusal_names(field, "\"{field}\": {value}") })
+}
+
+test "a misspelled opt-out is refused, whether the slip is in the field or the name"
+    with scenarios {
+  (fields, at_fault) = each(
+    (`"optouts": {"a": 0}`, "optouts"),
+    (`"quiet_hours": {"a": "21:00-07:00"}, "opt_outs": {"A": 0}`, "opt_outs"),
+  )
+  with_tool(() => { expect_refusal_names(at_fault, fields) })
 }
 
 test "a field that names one person in two spellings is refused" with scenarios {
