@@ -113,21 +113,27 @@ pub BadSetting is Shown {
   }
 }
 
-// Returns a campaign's `audience` and `spellings`.
-fn merge(lists: Map<Text, List<Name>>) -> (Map<Text, Person>, Map<Text, Text>) {
+// One of these names is a spelling of the key.
+spec fn is_named(key: Str, names: [Text]) -> Bool {
+  any name in names { unicode.nfc(name) == key }
+}
+
+spec fn is_listed(key: Str, lists: Map<Text, List<Name>>) -> Bool {
+  any _, list in lists { is_named(key, list) }
+}
+
+// A campaign's `audience` and `spellings`, before anyone's settings are applied.
+data Roster { audience: Map<Text, Person>, spellings: Map<Text, Text> }
+
+fn merge(lists: Map<Text, List<Name>>) -> Roster {
   // The audience has everyone who is on a list, and nobody else.
   claim every _, list in lists {
-    every name in list { result.0.has(unicode.nfc(name)) }
+    every name in list { result.audience.has(unicode.nfc(name)) }
   }
 
-  claim every key, _ in result.0 {
-    any _, list in lists {
-      any listed in list { unicode.nfc(listed) == key }
-    }
-  }
-
-  claim every _, person in result.0 { person == Person {} }
-  claim every key, name in result.1 { unicode.nfc(name) == key }
+  claim every key, _ in result.audience { is_listed(key, lists) }
+  claim every _, person in result.audience { person == Person {} }
+  claim every key, name in result.spellings { unicode.nfc(name) == key }
 
   var audience = Map<Text, Person>(), spellings = Map<Text, Text>()
   for _, list in lists {
@@ -138,14 +144,10 @@ fn merge(lists: Map<Text, List<Name>>) -> (Map<Text, Person>, Map<Text, Text>) {
     }
   }
 
-  (audience, spellings)
+  Roster { audience, spellings }
 }
 
-spec fn Form.has_listed(self, key: Str) -> Bool {
-  any _, list in @lists {
-    any listed in list { unicode.nfc(listed) == key }
-  }
-}
+spec fn Form.has_listed(self, key: Str) -> Bool { is_listed(key, @lists) }
 
 // Each name is of someone on a list, and no two are of the same person.
 spec fn Form.can_apply<T>(self, settings: Map<Text, T>) -> Bool {
@@ -163,8 +165,7 @@ spec fn adds_consent(after: Map<Text, Person>, before: Map<Text, Person>, names:
     before.get(key) is some(earlier)
       and person.quiet == earlier.quiet
       and person.opts_out_at == earlier.opts_out_at
-      and person.has_consented
-        == (earlier.has_consented or any name in names { unicode.nfc(name) == key })
+      and person.has_consented == (earlier.has_consented or is_named(key, names))
   }
 }
 
@@ -182,10 +183,6 @@ fn record_consent(edit audience: Map<Text, Person>, names: [Text]) {
 }
 
 spec fn Form.reservations(self) -> [Text] { @reserved else [] }
-
-spec fn is_named(key: Str, names: [Text]) -> Bool {
-  any name in names { unicode.nfc(name) == key }
-}
 
 // Each person counts once, however often and in whatever spellings they're named.
 spec fn count_people(names: [Text]) -> Int {
@@ -252,17 +249,14 @@ pub fn Campaign.of(form: Form) -> Campaign {
   // Nobody has any others.
   claim if succeeds {
     every key, person in result.audience {
-      (person.quiet is none or any name, _ in form.quiet_hours { unicode.nfc(name) == key })
-        and (person.opts_out_at is none
-          or any name, _ in form.opt_outs { unicode.nfc(name) == key })
+      (person.quiet is none or is_named(key, form.quiet_hours.keys()))
+        and (person.opts_out_at is none or is_named(key, form.opt_outs.keys()))
     }
   }
 
   // Just those who are named for it have consented, in any spelling.
   claim if succeeds {
-    every key, person in result.audience {
-      person.has_consented == any name in form.consents() { unicode.nfc(name) == key }
-    }
+    every key, person in result.audience { person.has_consented == is_named(key, form.consents()) }
   }
 
   claim if succeeds {
@@ -280,7 +274,7 @@ pub fn Campaign.of(form: Form) -> Campaign {
   starts_at = form.starts_at.on_first_day()
   ends_at = form.ends_at?.moment()
   if is_too_late(ends_at, starts_at) { fail BadSetting.ends_too_soon }
-  (audience, spellings) = merge(form.lists)
+  Roster { audience, spellings } = merge(form.lists)
   var campaign = Campaign {
     starts_at,
     cap: form.cap,
