@@ -147,13 +147,84 @@ fn merge(lists: Map<Text, List<Name>>) -> Roster {
   Roster { audience, spellings }
 }
 
+fn count_entries(lists: Map<Text, List<Name>>) -> Size {
+  var count = 0
+  for _, list in lists { count += list.size }
+  count
+}
+
 spec fn Form.has_listed(self, key: Str) -> Bool { is_listed(key, @lists) }
+
+// No other name in the settings is of the same person.
+spec fn is_only_spelling<T>(name: Str, settings: Map<Text, T>) -> Bool {
+  every other, _ in settings { other == name or unicode.nfc(other) != unicode.nfc(name) }
+}
 
 // Each name is of someone on a list, and no two are of the same person.
 spec fn Form.can_apply<T>(self, settings: Map<Text, T>) -> Bool {
   every name, _ in settings {
-    @has_listed(unicode.nfc(name))
-      and every other, _ in settings { other == name or unicode.nfc(other) != unicode.nfc(name) }
+    @has_listed(unicode.nfc(name)) and is_only_spelling(name, settings)
+  }
+}
+
+// Returns each follower's value in a field that gives values by name. Skipping an unknown name
+// could hide a typo, and then disturb the person that it meant.
+fn by_follower<T: Plain + Equal>(roster: Roster, field: Str, settings: Map<Text, T>) -> List<T?> {
+  spec audience = roster.audience
+  claim succeeds == every name, _ in settings {
+    audience.has(unicode.nfc(name)) and is_only_spelling(name, settings)
+  }
+
+  claim if succeeds {
+    result.size == audience.size
+      and every name, value in settings {
+        audience.position(unicode.nfc(name)) is some(follower) and result[follower] == value
+      }
+      and every follower, value in result {
+        value is none or is_named(audience.key_at(follower), settings.keys())
+      }
+  }
+
+  var values: List<T?> = List.filled(roster.audience.size, none)
+  for name, value in settings {
+    invariant every done, written in settings {
+      _rest.has(done)
+        or (audience.position(unicode.nfc(done)) is some(at)
+          and values[at] == written
+          and every other, _ in settings {
+            _rest.has(other) or other == done or unicode.nfc(other) != unicode.nfc(done)
+          })
+    }
+
+    invariant every at, found in values {
+      found is none or any done, _ in settings {
+        not _rest.has(done) and audience.position(unicode.nfc(done)) == at
+      }
+    }
+
+    key = unicode.nfc(name)
+    follower = roster.audience.position(key) else fail BadSetting.not_listed(field, name)
+    if values[follower] is not none {
+      fail BadSetting.named_twice(field, roster.spellings.get(key) else key)
+    }
+
+    values[follower] = value
+  }
+
+  values
+}
+
+fn record_quiet_hours(edit roster: Roster, quiet_hours: Map<Text, DailyHours>) {
+  for follower, hours in by_follower(roster, "quiet_hours", quiet_hours) {
+    roster.audience.value_at(follower).quiet = hours
+  }
+}
+
+fn record_opt_outs(edit roster: Roster, opt_outs: Map<Text, Size>, starts_at: Moment) {
+  for follower, delay in by_follower(roster, "opt_outs", opt_outs) {
+    if delay is some(seconds) {
+      roster.audience.value_at(follower).opts_out_at = starts_at + Duration.from_seconds(seconds)
+    }
   }
 }
 
@@ -274,74 +345,24 @@ pub fn Campaign.of(form: Form) -> Campaign {
   starts_at = form.starts_at.on_first_day()
   ends_at = form.ends_at?.moment()
   if is_too_late(ends_at, starts_at) { fail BadSetting.ends_too_soon }
-  Roster { audience, spellings } = merge(form.lists)
-  var campaign = Campaign {
+
+  var roster = merge(form.lists)
+  record_quiet_hours(edit roster, form.quiet_hours)
+  record_opt_outs(edit roster, form.opt_outs, starts_at)
+  record_consent(edit roster.audience, form.night_consent else [])
+  reserved = find_reserved(roster.audience, form.reserved else [], form.cap)
+
+  Roster { audience, spellings } = take roster
+  Campaign {
     starts_at,
     cap: form.cap,
     audience,
     spellings,
-    listings: 0,
+    listings: count_entries(form.lists),
     sending_hours: form.sending_hours,
     ends_at,
+    reserved,
   }
-
-  for _, list in form.lists { campaign.listings += list.size }
-
-  // Skipping an unknown name could hide a typo, and then disturb the person that it meant.
-  for name, hours in form.quiet_hours {
-    invariant every done, written in form.quiet_hours {
-      _rest.has(done)
-        or (campaign.audience.get(unicode.nfc(done))?.quiet == written
-          and every other, _ in form.quiet_hours {
-            _rest.has(other) or other == done or unicode.nfc(other) != unicode.nfc(done)
-          })
-    }
-
-    invariant every listed, each in campaign.audience {
-      each.opts_out_at is none
-        and (each.quiet is none or any done, _ in form.quiet_hours {
-          not _rest.has(done) and unicode.nfc(done) == listed
-        })
-    }
-
-    key = unicode.nfc(name)
-    edit person = campaign.audience.get(key) else fail BadSetting.not_listed("quiet_hours", name)
-    if person.quiet is not none {
-      fail BadSetting.named_twice("quiet_hours", campaign.spelling(key))
-    }
-
-    person.quiet = hours
-  }
-
-  for name, seconds in form.opt_outs {
-    invariant every done, written in form.opt_outs {
-      _rest.has(done)
-        or (campaign.audience.get(unicode.nfc(done))?.opts_out_at == starts_at + 1s * written
-          and every other, _ in form.opt_outs {
-            _rest.has(other) or other == done or unicode.nfc(other) != unicode.nfc(done)
-          })
-    }
-
-    invariant every listed, each in campaign.audience {
-      each.opts_out_at is none
-        or any done, _ in form.opt_outs { not _rest.has(done) and unicode.nfc(done) == listed }
-    }
-
-    key = unicode.nfc(name)
-    edit person = campaign.audience.get(key) else fail BadSetting.not_listed("opt_outs", name)
-    if person.opts_out_at is not none {
-      fail BadSetting.named_twice("opt_outs", campaign.spelling(key))
-    }
-
-    person.opts_out_at = starts_at + Duration.from_seconds(seconds)
-  }
-
-  if form.night_consent is some(names) { record_consent(edit campaign.audience, names) }
-  if form.reserved is some(names) {
-    campaign.reserved = find_reserved(campaign.audience, names, form.cap)
-  }
-
-  campaign
 }
 
 pub fn Campaign.read(source: [u8]) -> Campaign {
