@@ -4,17 +4,19 @@ import io
 import json
 import system
 import ./account
-import ./campaign { BadSetting, Campaign, explain_json_error }
+import ./campaign { Campaign }
 import ./cluster { Layout }
 import ./coordinator { PortionSize }
+import ./form { BadSetting, read_campaign }
 import ./network { Faults, Percent }
+import ./refusal { explain_bad_setting, explain_json_error }
 import ./sample
 import ./simulation { Simulation }
 import ./timeline
 
 // The campaign that's simulated is the one that was read.
 claim before Simulation.new(simulated, _, _, _) {
-  last Campaign.read returned written and identical(simulated, written)
+  last read_campaign returned written and identical(simulated, written)
 }
 
 // Simulates workers that send an announcement to a campaign's followers.
@@ -107,12 +109,13 @@ fn simulate_and_print(campaign: Campaign, options: RunOptions, add: fn([u8]) fai
 
 fn run(file: cli.FileOrDash, options: RunOptions) -> u8 {
   source = io.reader_or_stdin(file.path()).read_all() catch e { return report_error(2, "{e}") }
-  campaign = Campaign.read(source) catch e {
-    return match e {
-      json.Error(problem) =>
-        report_error(1, "invalid campaign: {explain_json_error(problem, source)}")
-      BadSetting(problem) => report_error(1, "invalid campaign: {problem}")
+  campaign = read_campaign(source) catch e {
+    reason = match e {
+      json.Error(problem) => explain_json_error(problem, source)
+      BadSetting(problem) => explain_bad_setting(problem)
     }
+
+    return report_error(1, "invalid campaign: {reason}")
   }
 
   print(add => simulate_and_print(campaign, options, add))

@@ -1,5 +1,4 @@
 // Which campaigns the command refuses, and what it says of them.
-import json
 import system
 import server/scenarios
 import ./command { refusal, run_campaign }

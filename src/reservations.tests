@@ -1,10 +1,10 @@
 // Runs of the command with reserved places.
 import json
 import server/scenarios
-import ./campaign { Form, Name }
 import ./clock { Deadline, TimeOfDay }
 import ./command { HeadCount, account_of, faulty_network, head_count, no_faults, outcomes_of }
 import ./command { output_of }
+import ./form { Form, Name }
 import ./helpers { hours, json_object, seoyeon, seoyeon_decomposed }
 import ./main { with_tool }
 

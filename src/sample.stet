@@ -1,8 +1,8 @@
 // Makes up a campaign of any size. It starts just before most quiet hours do, so that people fall
 // asleep while it runs.
 import random
-import ./campaign { Form, Name }
 import ./clock { DailyHours, Minute, TimeOfDay }
+import ./form { Form, Name }
 import ./network { roll }
 
 const given_names: List<Text> = ["민준", "서연", "지우", "도윤", "하윤", "시우", "유나", "은우"]

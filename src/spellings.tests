@@ -1,9 +1,9 @@
 // Runs of the command on campaigns that spell one person's name in several ways.
 import json
 import server/scenarios { CommandResult }
-import ./campaign { Form, Name }
 import ./clock { TimeOfDay }
 import ./command { account_of, output_of, printed_total, run_campaign }
+import ./form { Form, Name }
 import ./helpers { SmallCap, hours, jiwoo, jiwoo_decomposed, minjun, minjun_decomposed, seoyeon }
 import ./helpers { seoyeon_decomposed }
 import ./main { with_tool }

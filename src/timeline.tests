@@ -1,9 +1,9 @@
 // What the command's trace says, and that the totals agree with it.
 import json
 import server/scenarios { run_command }
-import ./campaign { Form, Name }
 import ./clock { Deadline, TimeOfDay }
 import ./command { no_faults, output_of, printed_total }
+import ./form { Form, Name }
 import ./helpers { hours, minjun }
 import ./main { with_tool }
 

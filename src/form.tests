@@ -1,7 +1,7 @@
 import ./helpers { at, hours, json_object }
 
 fn read_with(fields: Str) -> Campaign {
-  Campaign.read(json_object([`"starts_at": "20:00", "cap": 2`, fields]))
+  read_campaign(json_object([`"starts_at": "20:00", "cap": 2`, fields]))
 }
 
 test "a person on several lists is in the audience once, at their first place" {
