@@ -33,7 +33,7 @@ pub type Cluster {
   claim every method { @world().follows((old self).world()) }
   claim every method { identical(@coordinator.hours, old @coordinator.hours) }
   claim every method {
-    identical(@coordinator.ledger.reserved, old @coordinator.ledger.reserved)
+    identical(@coordinator.ledger.owed_a_place, old @coordinator.ledger.owed_a_place)
   }
   claim every method { @coordinator.ends_at == old @coordinator.ends_at }
   claim every method {
@@ -58,13 +58,13 @@ pub fn Cluster.new(
   layout: Layout,
   now: Moment,
   ends_at: Moment? = none,
-  reserved: Set<Follower> = Set(),
+  owed_a_place: Set<Follower> = Set(),
 ) -> Cluster {
   claim result.coordinator.ledger.cap == cap
     and result.coordinator.ledger.statuses.size == hours.size
     and result.coordinator.hours == hours
     and result.coordinator.ends_at == ends_at
-    and identical(result.coordinator.ledger.reserved, reserved)
+    and identical(result.coordinator.ledger.owed_a_place, owed_a_place)
   claim result.coordinator.gave_up_rightly(now)
   claim every follower, own in hours {
     result.world().mailbox(follower) is some(mailbox) and mailbox.hours == own
@@ -80,7 +80,7 @@ pub fn Cluster.new(
   }
 
   Cluster {
-    coordinator: Coordinator(hours, cap, layout.portion_size, now, ends_at, reserved),
+    coordinator: Coordinator(hours, cap, layout.portion_size, now, ends_at, owed_a_place),
     workers: List.filled_by(layout.workers, id => Worker(id, now)),
     inboxes,
   }

@@ -62,7 +62,7 @@ pub type Coordinator {
     @watchlist.has_chore(:expire(worker, grant.portion))
   }
   claim is_heap(@watchlist.reminders.items(), is_due_before)
-  claim every method { identical(@ledger.reserved, old @ledger.reserved) }
+  claim every method { identical(@ledger.owed_a_place, old @ledger.owed_a_place) }
   // A finished campaign's account never changes.
   claim every method {
     if (old @ledger).is_finished() { identical(@ledger, old @ledger) }
@@ -126,7 +126,7 @@ pub proof fn a_lost_chance_stays_lost(coordinator: Coordinator, now: Moment, lat
 }
 
 fn turn_of(ledger: Ledger, follower: Follower) -> Turn {
-  Turn { rank: if ledger.reserved.has(follower) { follower - head_start } else { follower } }
+  Turn { rank: if ledger.owed_a_place.has(follower) { follower - head_start } else { follower } }
 }
 
 fn Turn.follower(self) -> Follower {
@@ -144,16 +144,16 @@ pub fn Coordinator.new(
   portion_size: PortionSize,
   now: Moment,
   ends_at: Moment? = none,
-  reserved: Set<Follower> = Set(),
+  owed_a_place: Set<Follower> = Set(),
 ) -> Coordinator {
   claim result.ledger.cap == cap and result.ledger.statuses.size == hours.size
   claim result.hours == hours and result.ends_at == ends_at
-  claim identical(result.ledger.reserved, reserved)
+  claim identical(result.ledger.owed_a_place, owed_a_place)
   claim every status in result.ledger.statuses { status is :waiting | :missed }
   claim result.gave_up_rightly(now)
   claim every ticket: Ticket { not result.ledger.has_issued(ticket) }
 
-  ledger = Ledger(hours.size, cap, reserved)
+  ledger = Ledger(hours.size, cap, owed_a_place)
   everyone = List.filled_by(hours.size, follower => turn_of(ledger, Follower(follower)))
   var coordinator = Coordinator {
     ledger,
@@ -336,10 +336,10 @@ fn Coordinator.new_grant(edit self, worker: WorkerId, now: Moment) -> Grant {
   // was listed later.
   claim every recipient in result.recipients {
     every turn in @ready.items() {
-      if @ledger.reserved.has(recipient.follower) == @ledger.reserved.has(turn.follower()) {
+      if @ledger.owed_a_place.has(recipient.follower) == @ledger.owed_a_place.has(turn.follower()) {
         recipient.follower <= turn.follower()
       } else {
-        @ledger.reserved.has(recipient.follower)
+        @ledger.owed_a_place.has(recipient.follower)
       }
     }
   }

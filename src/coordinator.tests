@@ -187,7 +187,8 @@ test "a campaign ends as the last chance passes, even if no worker is heard from
 }
 
 test "those who are reserved are first in line, in list order among themselves" {
-  var coordinator = Coordinator(List.filled(6, any_time), 5, 2, noon, reserved: Set.of([5, 2, 4]))
+  var coordinator =
+    Coordinator(List.filled(6, any_time), 5, 2, noon, owed_a_place: Set.of([5, 2, 4]))
   expect granted(coordinator.hear(0)) == [2, 4]
   expect granted(coordinator.hear(1)) == [5, 0]
 
@@ -199,8 +200,14 @@ test "those who are reserved are first in line, in list order among themselves" 
 
 // The cap's one place is reserved for follower 1, who has been set aside until 13:00.
 fn keeping_a_place() -> Coordinator {
-  var coordinator =
-    Coordinator([any_time, sending("13:00-14:00")], 1, 2, noon, at("18:00"), reserved: Set.of([1]))
+  var coordinator = Coordinator(
+    [any_time, sending("13:00-14:00")],
+    1,
+    2,
+    noon,
+    at("18:00"),
+    owed_a_place: Set.of([1]),
+  )
   expect granted(coordinator.hear(0)) == [1]
   expect coordinator.hear(0, 1, [(1, :set_aside)]) == :rest(0, at("13:00"))
   coordinator
@@ -219,7 +226,8 @@ test "a reserved place moves on just as its owner's last chance passes" {
 }
 
 test "a reserved place is kept through a crash, and the check that follows" {
-  var coordinator = Coordinator([any_time, quiet("12:01-13:00")], 1, 2, noon, reserved: Set.of([1]))
+  var coordinator =
+    Coordinator([any_time, quiet("12:01-13:00")], 1, 2, noon, owed_a_place: Set.of([1]))
   expect granted(coordinator.hear(0)) == [1]
   later = noon + 1m
   expect coordinator.checks(later) == [1]
@@ -229,6 +237,6 @@ test "a reserved place is kept through a crash, and the check that follows" {
 
 test "no place is kept for someone who has no open moment before the deadline" {
   hours = [any_time, any_time, each(no_time, quiet("11:00-13:00"))]
-  var coordinator = Coordinator(hours, 2, 2, noon, at("13:00"), reserved: Set.of([1, 2]))
+  var coordinator = Coordinator(hours, 2, 2, noon, at("13:00"), owed_a_place: Set.of([1, 2]))
   expect granted(coordinator.hear(0)) == [1, 0]
 }

@@ -44,7 +44,7 @@ pub proof fn the_final_account_is_true(cluster: Cluster, follower: Follower) {
       and deliveries(cluster.world()) == cluster.coordinator.ledger.cap
     :out_of_time => not cluster.world().has_received(follower)
       and (deliveries(cluster.world()) < cluster.coordinator.ledger.cap
-        or cluster.coordinator.ledger.reserved.has(follower))
+        or cluster.coordinator.ledger.owed_a_place.has(follower))
     :unreachable => false
   }
 
@@ -94,7 +94,7 @@ pub proof fn nobody_is_left_out_needlessly(
 // The follower has the announcement, or is reserved and is still being waited for.
 pub spec fn has_place(world: World, follower: Follower) -> Bool {
   world.has_received(follower)
-    or (world.ledger.reserved.has(follower)
+    or (world.ledger.owed_a_place.has(follower)
       and world.ledger.statuses.get(follower) is some(:waiting | :held(_)))
 }
 

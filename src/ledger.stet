@@ -17,14 +17,16 @@ pub type Ledger {
   pub readonly waiting: Size,
   pub readonly held: Size = 0,
   pub readonly delivered: Size = 0,
-  pub readonly reserved: Set<Follower>,
-  pub readonly kept: Set<Follower>,  // A place under the cap is being kept for each of these.
+  // The reserved, less any who opted out before the start.
+  pub readonly owed_a_place: Set<Follower>,
+  pub readonly kept: Set<Follower>,  // Those of them who are waiting, and so have a place kept.
   issued: ProofOnly<SpecSet<Ticket>> = proof_only(SpecSet<Ticket>()),
 }
   // Deliveries, the shares that are out and the kept places never add up to more than the cap.
   claim @delivered + @held + @kept.size <= @cap
   claim every follower: Follower {
-    @kept.has(follower) == (@reserved.has(follower) and @statuses.get(follower) == Status.waiting)
+    @kept.has(follower)
+      == (@owed_a_place.has(follower) and @statuses.get(follower) == Status.waiting)
   }
   claim @waiting == @statuses.count(status => status is :waiting)
   claim @held == @statuses.count(status => status is :held(_))
@@ -101,15 +103,15 @@ pub spec fn Ledger.follows(self, before: Ledger, endings: fn(Ticket) -> Ending?)
     }
 }
 
-pub fn Ledger.new(followers: Size, cap: Size, reserved: Set<Follower> = Set()) -> Ledger {
-  require reserved.size <= cap, reserved.all(follower => follower < followers)
+pub fn Ledger.new(followers: Size, cap: Size, owed_a_place: Set<Follower> = Set()) -> Ledger {
+  require owed_a_place.size <= cap, owed_a_place.all(follower => follower < followers)
 
   Ledger {
     cap,
     statuses: List.filled(followers, Status.waiting),
     waiting: followers,
-    reserved,
-    kept: reserved,
+    owed_a_place,
+    kept: owed_a_place,
   }
 }
 
@@ -143,7 +145,7 @@ pub fn Ledger.settle(edit self, ticket: Ticket, ending: Ending) -> Bool {
     :delivered => @delivered += 1
     :unused => {
       @waiting += 1
-      if @reserved.has(ticket.follower) { @kept.add(ticket.follower) }
+      if @owed_a_place.has(ticket.follower) { @kept.add(ticket.follower) }
     }
     :opted_out => {}
   }
@@ -177,7 +179,7 @@ pub fn Ledger.outcome(self, follower: Follower) -> Outcome {
 
   // While the cap has room, only those who were given up on are left out. For those who are
   // reserved, that holds even if it's full.
-  spec had_room = @delivered < @cap or @reserved.has(follower)
+  spec had_room = @delivered < @cap or @owed_a_place.has(follower)
   claim if result == :over_cap { not had_room }
   claim if result == :out_of_time { had_room and @statuses[follower] == :missed }
   claim never panics
@@ -185,7 +187,7 @@ pub fn Ledger.outcome(self, follower: Follower) -> Outcome {
   match @statuses[follower] {
     :delivered => :delivered
     :opted_out => :opted_out
-    :waiting | :missed => if @delivered == @cap and not @reserved.has(follower) {
+    :waiting | :missed => if @delivered == @cap and not @owed_a_place.has(follower) {
       :over_cap
     } else {
       :out_of_time

@@ -41,7 +41,7 @@ test "someone who was given up on is over the cap if it fills, and otherwise out
 }
 
 test "a reserved place is kept from the start, and again when its ticket comes back unused" {
-  var ledger = Ledger(followers: 3, cap: 2, reserved: Set.of([2]))
+  var ledger = Ledger(followers: 3, cap: 2, owed_a_place: Set.of([2]))
   ledger.lend(ticket(1, 0))
   expect not ledger.has_room_for(1) and ledger.has_room_for(2)
   ledger.lend(ticket(2, 2))
@@ -51,7 +51,7 @@ test "a reserved place is kept from the start, and again when its ticket comes b
 }
 
 test "someone who is reserved takes their own place, and no other" {
-  var ledger = Ledger(followers: 2, cap: 2, reserved: Set.of([1]))
+  var ledger = Ledger(followers: 2, cap: 2, owed_a_place: Set.of([1]))
   ledger.lend(ticket(1, 1))
   expect ledger.has_room_for(0)
   expect ledger.settle(ticket(1, 1), each(:delivered, :unused))
@@ -59,7 +59,7 @@ test "someone who is reserved takes their own place, and no other" {
 }
 
 test "a reserved place is freed if its owner has opted out, or is given up on" {
-  var ledger = Ledger(followers: 2, cap: 1, reserved: Set.of([1]))
+  var ledger = Ledger(followers: 2, cap: 1, owed_a_place: Set.of([1]))
   ledger.lend(ticket(1, 1))
   ending = each(Ending.opted_out, Ending.unused)
   expect ledger.settle(ticket(1, 1), ending)

@@ -107,7 +107,7 @@ pub spec fn Simulation.is_on_track(self) -> Bool {
 spec fn is_set_up_for(cluster: Cluster, campaign: Campaign) -> Bool {
   cluster.coordinator.ledger.cap == campaign.cap
     and every follower: Follower {
-      cluster.coordinator.ledger.reserved.has(follower)
+      cluster.coordinator.ledger.owed_a_place.has(follower)
         == (campaign.reserved.has(follower)
           and not campaign.opts_out_by(follower, campaign.starts_at))
     }
