@@ -1,11 +1,19 @@
-// Writes the final account of a simulation that has run to its end.
+// Decides each follower's outcome once a simulation has run to its end, and writes the account.
 import unicode
 import ./campaign { Campaign }
 import ./clock { stamp }
-import ./guarantees { deliveries, the_final_account_is_true }
-import ./ledger { Outcome }
+import ./guarantees { deliveries, a_finished_ledger_is_true }
 import ./protocol { Follower }
 import ./simulation { Simulation }
+
+// A follower's line in the final account.
+pub table Outcome | label: Str {
+  delivered       | "delivered"
+  opted_out       | "opted out"
+  over_cap        | "over the cap"
+  unreachable     | "unreachable"
+  out_of_time     | "out of time"
+}
 
 fn end_of(simulation: Simulation) -> Moment {
   simulation.finished_at else panic("nodes only stop once the campaign has finished")
@@ -29,7 +37,7 @@ spec fn true_outcome(simulation: Simulation, follower: Follower) -> Outcome {
   :out_of_time
 }
 
-fn outcome_of(campaign: Campaign, simulation: Simulation, follower: Follower) -> Outcome {
+pub fn outcome_of(campaign: Campaign, simulation: Simulation, follower: Follower) -> Outcome {
   proved require simulation.has_finished(campaign), follower < campaign.audience.size
 
   claim result == true_outcome(simulation, follower)
@@ -40,14 +48,17 @@ fn outcome_of(campaign: Campaign, simulation: Simulation, follower: Follower) ->
   // The totals leave nobody out.
   claim has_row(campaign, result)
 
-  proof the_final_account_is_true(simulation.cluster, follower)
-  outcome = simulation.cluster.coordinator.ledger.outcome(follower)
-  if outcome is :delivered | :opted_out { return outcome }
+  proof a_finished_ledger_is_true(simulation.cluster, follower)
+  ledger = simulation.cluster.coordinator.ledger
+  status = ledger.last_status(follower)
+  if status is :delivered { return :delivered }
+  if status is :opted_out { return :opted_out }
 
   // The ledger only knows of the opt-outs that a send ran into.
   person = campaign.audience.value_at(follower)
   if person.opts_out_at is some(time) and time <= end_of(simulation) { return :opted_out }
-  if campaign.hours_of(person).is_ever_open() { outcome } else { :unreachable }
+  if not campaign.hours_of(person).is_ever_open() { return :unreachable }
+  if ledger.is_full() and not campaign.reserved.has(follower) { :over_cap } else { :out_of_time }
 }
 
 // Returns the name, the outcome and any time of delivery, separated by tabs.

@@ -75,6 +75,20 @@ test "each follower has the first outcome that applies, and the totals have all 
   with_tool(() => { expect account_of(campaign) == expected })
 }
 
+test "someone who was given up on is over the cap if it fills, and otherwise out of time"
+    with scenarios {
+  (cap, outcome) = each((1, "over the cap"), (2, "out of time"))
+  campaign = """
+    \{
+      "starts_at": "12:00", "ends_at": "day 1 13:00", "cap": {cap}, "lists": \{"x": ["a", "b"]},
+      "quiet_hours": \{"a": "11:00-13:00"}
+    }
+    """
+  with_tool(() => {
+    expect outcomes_of(campaign) == "a\t{outcome}\nb\tdelivered\n"
+  })
+}
+
 test "someone who opted out is shown so, even if no send reached them" with scenarios {
   campaign = `{"starts_at": "12:00", "cap": 1, "lists": {"a": ["a", "b"]}, "opt_outs": {"b": 0}}`
   expected = """

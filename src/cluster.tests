@@ -45,7 +45,8 @@ test "a delivery whose receipt was lost is found, and uses up its share" {
   _ = cluster.pass_on(offer, noon)
   cluster.expire_and_check(noon + 1m)
   ledger = cluster.coordinator.ledger
-  expect ledger.is_finished() and ledger.outcome(0) == :delivered and ledger.outcome(1) == :over_cap
+  expect ledger.is_finished() and ledger.is_full()
+  expect ledger.last_status(0) == :delivered and ledger.last_status(1) == :waiting
 }
 
 test "a campaign finishes even if a worker with a portion never comes back" {
@@ -117,5 +118,6 @@ test "an offer that was sent in time is refused if it arrives at the deadline" {
   offer = cluster.step_worker(0, noon)
   _ = cluster.pass_on(offer, at("12:01"))
   cluster.run_calmly(at("12:01"), 1s)
-  expect cluster.delivery(0) is none and cluster.coordinator.ledger.outcome(0) == :out_of_time
+  ledger = cluster.coordinator.ledger
+  expect cluster.delivery(0) is none and ledger.last_status(0) == :missed and not ledger.is_full()
 }

@@ -175,8 +175,8 @@ test "no portion is granted from the deadline on, but uncertain sends are still 
   expect coordinator.checks(at("23:00")) == [0] and not coordinator.ledger.is_finished()
 
   coordinator.on_finding(ticket(1, 0), :delivered, at("23:00"))
-  expect coordinator.ledger.outcome(0) == :delivered
-  expect coordinator.ledger.outcome(each(1, 2)) == :out_of_time
+  expect coordinator.ledger.last_status(0) == :delivered
+  expect coordinator.ledger.last_status(each(1, 2)) == :missed and not coordinator.ledger.is_full()
 }
 
 test "a campaign ends as the last chance passes, even if no worker is heard from" {

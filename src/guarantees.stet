@@ -33,20 +33,15 @@ pub proof fn uncertain_sends_hold_their_share(cluster: Cluster, ticket: Ticket) 
   claim cluster.coordinator.ledger.covers(ticket)
 }
 
-pub proof fn the_final_account_is_true(cluster: Cluster, follower: Follower) {
+pub proof fn a_finished_ledger_is_true(cluster: Cluster, follower: Follower) {
   require cluster.coordinator.ledger.is_finished()
   require follower < cluster.coordinator.ledger.statuses.size
 
-  claim match cluster.coordinator.ledger.outcome(follower) {
-    :delivered => cluster.world().has_received(follower)
-    :opted_out => cluster.world().has_declined(follower)
-    :over_cap => not cluster.world().has_received(follower)
-      and deliveries(cluster.world()) == cluster.coordinator.ledger.cap
-    :out_of_time => not cluster.world().has_received(follower)
-      and (deliveries(cluster.world()) < cluster.coordinator.ledger.cap
-        or cluster.coordinator.ledger.owed_a_place.has(follower))
-    :unreachable => false
-  }
+  spec ledger = cluster.coordinator.ledger
+  spec world = cluster.world()
+  claim deliveries(world) == ledger.delivered
+  claim (ledger.last_status(follower) is :delivered) == world.has_received(follower)
+  claim if ledger.last_status(follower) is :opted_out { world.has_declined(follower) }
 
   ledger_brackets_deliveries(cluster)
 }
@@ -88,7 +83,7 @@ pub proof fn nobody_is_left_out_needlessly(
     or (simulation.finished_at is some(end) and campaign.opts_out_by(follower, end))
     or (campaign.person(follower) is some(person) and not is_allowed(campaign, person, moment))
 
-  the_final_account_is_true(simulation.cluster, follower)
+  a_finished_ledger_is_true(simulation.cluster, follower)
 }
 
 // The follower has the announcement, or is reserved and is still being waited for.

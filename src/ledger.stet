@@ -161,37 +161,20 @@ pub fn Ledger.give_up(edit self, follower: Follower) {
   @waiting -= 1
 }
 
-pub fn Ledger.is_finished(self) -> Bool { @held == 0 and (@waiting == 0 or @delivered == @cap) }
+// The deliveries have used up the cap.
+pub fn Ledger.is_full(self) -> Bool { @delivered == @cap }
 
-// A follower's line in the final account.
-pub table Outcome | label: Str {
-  delivered       | "delivered"
-  opted_out       | "opted out"
-  over_cap        | "over the cap"
-  unreachable     | "unreachable"
-  out_of_time     | "out of time"
-}
+pub fn Ledger.is_finished(self) -> Bool { @held == 0 and (@waiting == 0 or @is_full()) }
 
-// As far as the ledger knows. Someone who is left out here may have opted out unseen, or be
-// unreachable.
-pub fn Ledger.outcome(self, follower: Follower) -> Outcome {
+// Where a follower stood when the campaign finished. The account decides their outcome.
+pub fn Ledger.last_status(self, follower: Follower) -> Status {
   require @is_finished(), follower < @statuses.size
 
-  // While the cap has room, only those who were given up on are left out. For those who are
-  // reserved, that holds even if it's full.
-  spec had_room = @delivered < @cap or @owed_a_place.has(follower)
-  claim if result == :over_cap { not had_room }
-  claim if result == :out_of_time { had_room and @statuses[follower] == :missed }
+  claim result is not :held(_)
+
+  // Someone is only left waiting if the cap is full, and they weren't owed a place under it.
+  claim if result is :waiting { @delivered == @cap and not @owed_a_place.has(follower) }
   claim never panics
 
-  match @statuses[follower] {
-    :delivered => :delivered
-    :opted_out => :opted_out
-    :waiting | :missed => if @delivered == @cap and not @owed_a_place.has(follower) {
-      :over_cap
-    } else {
-      :out_of_time
-    }
-    :held(_) => panic("a finished ledger holds no tickets")
-  }
+  @statuses[follower]
 }

@@ -24,20 +24,20 @@ test "a full cap finishes the campaign, with an outcome for everyone" {
   ledger.lend(ticket(2, 1))
   expect ledger.settle(ticket(2, 1), :delivered)
   expect ledger.is_finished()
-  expect ledger.outcome(0) == :opted_out and ledger.outcome(1) == :delivered
-  expect ledger.outcome(2) == :over_cap
+  expect ledger.last_status(0) == :opted_out and ledger.last_status(1) == :delivered
+  expect ledger.last_status(2) == :waiting and ledger.is_full()
 }
 
 expect Ledger(followers: 0, cap: 5).is_finished()
 expect Ledger(followers: 5, cap: 0).is_finished()
 
-test "someone who was given up on is over the cap if it fills, and otherwise out of time" {
-  (cap, outcome) = each((1, Outcome.over_cap), (2, Outcome.out_of_time))
+test "someone who was given up on stays missed, whether or not the cap fills" {
+  (cap, is_full) = each((1, true), (2, false))
   var ledger = Ledger(followers: 2, cap: cap)
   ledger.give_up(0)
   ledger.lend(ticket(1, 1))
   expect ledger.settle(ticket(1, 1), :delivered)
-  expect ledger.is_finished() and ledger.outcome(0) == outcome
+  expect ledger.is_finished() and ledger.last_status(0) == :missed and ledger.is_full() == is_full
 }
 
 test "a reserved place is kept from the start, and again when its ticket comes back unused" {

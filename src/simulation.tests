@@ -1,3 +1,4 @@
+import ./account { outcome_of }
 import ./clock { DailyHours }
 import ./helpers { SparePlaces, at, hours }
 
@@ -138,7 +139,10 @@ fn run_and_audit(
   expect simulation.cluster.in_flight.is_empty()
   var was_waiting_in_hope = false
   for follower, subject in subjects {
-    match simulation.cluster.coordinator.ledger.outcome(follower) {
+    outcome = outcome_of(campaign, simulation, follower)
+    if outcome == :over_cap { expect arrivals.size == cap and not reserved.has(follower) }
+    if outcome == :out_of_time { expect arrivals.size < cap or reserved.has(follower) }
+    match simulation.cluster.coordinator.ledger.last_status(follower) {
       :delivered => {
         arrival = arrivals[follower]
         expect arrival <= finished_at and not subject.is_asleep(arrival)
@@ -149,14 +153,10 @@ fn run_and_audit(
         expect not arrivals.has(follower)
         expect subject.opts_out_at() is some(time) and time <= finished_at
       }
-      :over_cap => {
-        expect not arrivals.has(follower) and arrivals.size == cap
-
-        // The ledger may not know of an opt-out at 0, which the account shows instead.
-        expect not reserved.has(follower) or subject.opts_out_after == 0
-      }
-      :unreachable | :out_of_time => {
-        expect not arrivals.has(follower) and (arrivals.size < cap or reserved.has(follower))
+      else => {
+        expect not arrivals.has(follower)
+        is_owed_a_place = reserved.has(follower) and subject.opts_out_after != 0
+        if arrivals.size == cap and not is_owed_a_place { continue }
         expect not terms.leaves_a_chance(subject, finished_at)
         if arrivals.size < cap and terms.allows(subject, finished_at - 1us) {
           was_waiting_in_hope = true
