@@ -4,6 +4,7 @@ import ./clock { OpenHours, is_too_late }
 import ./ledger { Ending, Ledger, Status }
 import ./protocol { Follower, Grant, Message, PortionId, Progress, Recipient, Report, Ticket }
 import ./protocol { Verdict, WorkerId, retry_time, send_time }
+import ./watchlist { Watchlist }
 
 const grace_time = 3s                  // How late a report may be before its worker is given up on.
 const poll_time = 1s                   // How long a worker rests when others hold all the work.
@@ -11,8 +12,6 @@ const step_aside_time = 2 * poll_time  // Long enough for another worker to take
 
 pub type PortionSize = Int where it >= 1
 
-type Chore = expire(WorkerId, PortionId) | check(Ticket) | recheck(Ticket) | watch_clock
-data Reminder { due: Moment, chore: Chore }
 data Sleeper { wakes: Moment, follower: Follower }
 
 // A position in line: the follower's number, less a head start if they're reserved. It's a single
@@ -20,10 +19,6 @@ data Sleeper { wakes: Moment, follower: Follower }
 data Turn { rank: Rank }
 type Rank = Int where -head_start <= it < head_start
 const head_start = (1 << 56) + 1  // More than any follower's number.
-
-// What the coordinator is waiting to hear about. It's a record of its own so that a lease can be
-// ended midway through a step, when the coordinator's claims don't hold.
-data Watchlist { leases: Map<WorkerId, Grant> = Map(), reminders: Heap<Reminder> = Heap() }
 
 // How often each thing has happened. One follower may be counted many times.
 pub data Tally { set_aside: Size = 0, handed_off: Size = 0, uncertain: Size = 0 }
@@ -37,7 +32,7 @@ pub type Coordinator {
   portion_size: PortionSize,
   ready: Heap<Turn>,
   sleepers: Heap<Sleeper> = Heap(),
-  watchlist: Watchlist = Watchlist {},
+  watchlist: Watchlist = Watchlist(),
 }
   claim every _, grant in @watchlist.leases {
     is_backed(grant, @ledger) and grant.recipients.size > 0
@@ -61,21 +56,11 @@ pub type Coordinator {
   claim every worker, grant in @watchlist.leases {
     @watchlist.has_chore(:expire(worker, grant.portion))
   }
-  claim is_heap(@watchlist.reminders.items(), is_due_before)
   claim every method { identical(@ledger.owed_a_place, old @ledger.owed_a_place) }
   // A finished campaign's account never changes.
   claim every method {
     if (old @ledger).is_finished() { identical(@ledger, old @ledger) }
   }
-
-spec fn Watchlist.has_chore(self, chore: Chore) -> Bool {
-  any reminder in @reminders.items() { reminder.chore == chore }
-}
-
-spec fn Watchlist.is_leased(self, ticket: Ticket) -> Bool {
-  @leases.get(ticket.worker) is some(grant)
-    and any recipient in grant.recipients { grant.ticket(recipient.follower) == ticket }
-}
 
 spec fn queues_match(ledger: Ledger, ready: [Turn], sleepers: [Sleeper]) -> Bool {
   every follower: Follower {
@@ -135,7 +120,6 @@ fn Turn.follower(self) -> Follower {
 
 fn is_ahead(a: Turn, b: Turn) -> Bool { a.rank < b.rank }
 fn wakes_before(a: Sleeper, b: Sleeper) -> Bool { a.wakes < b.wakes }
-fn is_due_before(a: Reminder, b: Reminder) -> Bool { a.due < b.due }
 
 // `hours` has an item for each follower.
 pub fn Coordinator.new(
@@ -200,64 +184,6 @@ fn Coordinator.note_progress(edit self, ticket: Ticket, progress: Progress, now:
     :set_aside => if @settle(ticket, :unused, now) { @tally.set_aside += 1 }
     :answered(verdict) => _ = @settle(ticket, ending_of(verdict), now)
     :uncertain => {}
-  }
-}
-
-fn Watchlist.remind(edit self, due: Moment, chore: Chore) {
-  claim @has_chore(chore) and every other: Chore {
-    if (old self).has_chore(other) { @has_chore(other) }
-  }
-
-  @reminders.push(Reminder { due, chore }, is_due_before)
-}
-
-fn Watchlist.take_chore(edit self) -> Chore? {
-  claim every other: Chore {
-    if (old self).has_chore(other) and result != other { @has_chore(other) }
-  }
-
-  @reminders.pop(is_due_before)?.chore
-}
-
-// Whatever is still held of this portion may have been sent, so it keeps its share until an inbox
-// says.
-fn Watchlist.end_lease(
-  edit self,
-  ledger: Ledger,
-  worker: WorkerId,
-  portion: PortionId,
-  now: Moment,
-) {
-  claim every other: WorkerId {
-    @leases.get(other)
-      == if other == worker and (old @leases).get(worker)?.portion == portion {
-        none
-      } else {
-        (old @leases).get(other)
-      }
-  }
-
-  claim every chore: Chore {
-    if (old self).has_chore(chore) { @has_chore(chore) }
-  }
-
-  claim every ticket: Ticket {
-    if ledger.holds(ticket) and (old self).is_leased(ticket) {
-      @is_leased(ticket) or @has_chore(:check(ticket))
-    }
-  }
-
-  if @leases.get(worker)?.portion != portion { return }
-  grant = @leases.swap_remove(worker) else return
-  for at, recipient in grant.recipients {
-    invariant every done in grant.recipients[..at] {
-      if ledger.holds(grant.ticket(done.follower)) {
-        @has_chore(:check(grant.ticket(done.follower)))
-      }
-    }
-
-    ticket = grant.ticket(recipient.follower)
-    if ledger.holds(ticket) { @remind(now, :check(ticket)) }
   }
 }
 
@@ -373,8 +299,7 @@ fn Coordinator.new_grant(edit self, worker: WorkerId, now: Moment) -> Grant {
   // That's twice what a healthy worker needs, and time to repeat a few offers.
   time_allowed = 2 * send_time * recipients.size + 3 * retry_time
   grant = Grant { worker, portion, recipients, time_allowed, ends_at: @ends_at }
-  @watchlist.leases[worker] = grant
-  @watchlist.remind(now + time_allowed + grace_time, :expire(worker, portion))
+  @watchlist.begin_lease(grant, expires_at: now + time_allowed + grace_time)
   grant
 }
 
@@ -448,7 +373,7 @@ pub fn Coordinator.due(self) -> Moment? {
   // It never goes idle while a share is out.
   claim if @ledger.held > 0 { result is not none }
 
-  @watchlist.reminders.peek()?.due
+  @watchlist.due()
 }
 
 // Does the next thing that's due, and returns a ticket to check with its inbox, if there is one.
