@@ -1,7 +1,8 @@
 // The coordinator hands out portions, takes back what wasn't sent, and checks uncertain sends with
 // the inboxes. All of its state is durable.
 import ./clock { OpenHours, is_too_late }
-import ./ledger { Ending, Ledger, Status }
+import ./ledger { Ending, Ledger }
+import ./line { Line }
 import ./protocol { Follower, Grant, Message, PortionId, Progress, Recipient, Report, Ticket }
 import ./protocol { Verdict, WorkerId, retry_time, send_time }
 import ./watchlist { Watchlist }
@@ -11,14 +12,6 @@ const poll_time = 1s                   // How long a worker rests when others ho
 const step_aside_time = 2 * poll_time  // Long enough for another worker to take its leftovers.
 
 pub type PortionSize = Int where it >= 1
-
-data Sleeper { wakes: Moment, follower: Follower }
-
-// A position in line: the follower's number, less a head start if they're reserved. It's a single
-// number because the line is long and busy, and a wider item slows every campaign.
-data Turn { rank: Rank }
-type Rank = Int where -head_start <= it < head_start
-const head_start = (1 << 56) + 1  // More than any follower's number.
 
 // How often each thing has happened. One follower may be counted many times.
 pub data Tally { set_aside: Size = 0, handed_off: Size = 0, uncertain: Size = 0 }
@@ -30,8 +23,7 @@ pub type Coordinator {
   pub readonly hours: List<OpenHours>,
   pub readonly ends_at: Moment?,
   portion_size: PortionSize,
-  ready: Heap<Turn>,
-  sleepers: Heap<Sleeper> = Heap(),
+  line: Line,
   watchlist: Watchlist = Watchlist(),
 }
   claim every _, grant in @watchlist.leases {
@@ -40,10 +32,8 @@ pub type Coordinator {
   // Workers are told each recipient's own hours.
   claim @hours.size == @ledger.statuses.size
   claim every _, grant in @watchlist.leases { passes_on(grant, @hours) }
-  // Each waiting follower is either ready or asleep, once, and nobody else is.
-  claim queues_match(@ledger, @ready.items(), @sleepers.items())
-  claim every turn in @ready.items() { turn == turn_of(@ledger, turn.follower()) }
-  claim is_heap(@ready.items(), is_ahead) and is_heap(@sleepers.items(), wakes_before)
+  claim @line.matches(@ledger)
+  claim @line.is_ranked_by(@ledger)
   // Each held ticket is in a lease, or has a reminder to check it.
   claim every ticket: Ticket {
     if @ledger.holds(ticket) {
@@ -61,14 +51,6 @@ pub type Coordinator {
   claim every method {
     if (old @ledger).is_finished() { identical(@ledger, old @ledger) }
   }
-
-spec fn queues_match(ledger: Ledger, ready: [Turn], sleepers: [Sleeper]) -> Bool {
-  every follower: Follower {
-    ready.count(turn => turn.follower() == follower)
-        + sleepers.count(sleeper => sleeper.follower == follower)
-      == if ledger.statuses.get(follower) == Status.waiting { 1 } else { 0 }
-  }
-}
 
 // Each of its tickets was taken from the cap.
 pub spec fn is_backed(grant: Grant, ledger: Ledger) -> Bool {
@@ -110,17 +92,6 @@ pub proof fn a_lost_chance_stays_lost(coordinator: Coordinator, now: Moment, lat
   claim coordinator.gave_up_rightly(later)
 }
 
-fn turn_of(ledger: Ledger, follower: Follower) -> Turn {
-  Turn { rank: if ledger.owed_a_place.has(follower) { follower - head_start } else { follower } }
-}
-
-fn Turn.follower(self) -> Follower {
-  if @rank < 0 { @rank + head_start } else { @rank }
-}
-
-fn is_ahead(a: Turn, b: Turn) -> Bool { a.rank < b.rank }
-fn wakes_before(a: Sleeper, b: Sleeper) -> Bool { a.wakes < b.wakes }
-
 // `hours` has an item for each follower.
 pub fn Coordinator.new(
   hours: [OpenHours],
@@ -138,15 +109,8 @@ pub fn Coordinator.new(
   claim every ticket: Ticket { not result.ledger.has_issued(ticket) }
 
   ledger = Ledger(hours.size, cap, owed_a_place)
-  everyone = List.filled_by(hours.size, follower => turn_of(ledger, Follower(follower)))
-  var coordinator = Coordinator {
-    ledger,
-    hours,
-    ends_at,
-    portion_size,
-    ready: Heap.of(everyone, is_ahead),
-  }
-
+  line = Line(ledger)
+  var coordinator = Coordinator { ledger, hours, ends_at, portion_size, line }
   coordinator.watch_clock(now)
   coordinator
 }
@@ -172,7 +136,7 @@ fn Coordinator.settle(edit self, ticket: Ticket, ending: Ending, now: Moment) ->
   if ending == :unused {
     // Someone with no chance left goes straight back in line, where `skip_missed` finds them.
     wakes = @hours[ticket.follower].next_chance(@ends_at, now) else now
-    @sleepers.push(Sleeper { wakes, follower: ticket.follower }, wakes_before)
+    @line.set_aside(ticket.follower, wakes)
   }
 
   true
@@ -189,24 +153,15 @@ fn Coordinator.note_progress(edit self, ticket: Ticket, progress: Progress, now:
 
 // The cap has room for somebody who is ready or due to wake.
 pub spec fn Coordinator.has_work(self, now: Moment) -> Bool {
-  (any turn in @ready.items() { @ledger.has_room_for(turn.follower()) })
-    or any sleeper in @sleepers.items() {
+  (any turn in @line.ready.items() { @ledger.has_room_for(turn.follower()) })
+    or any sleeper in @line.sleepers.items() {
       sleeper.wakes <= now and @ledger.has_room_for(sleeper.follower)
     }
 }
 
-fn Coordinator.wake_sleepers(edit self, now: Moment) {
-  claim every sleeper in @sleepers.items() { sleeper.wakes > now }
-
-  while @sleepers.peek() is some(sleeper) and sleeper.wakes <= now {
-    @ready.push(turn_of(@ledger, sleeper.follower), is_ahead)
-    @sleepers.pop(wakes_before)
-  }
-}
-
 spec fn Coordinator.first_has_chance(self, now: Moment) -> Bool {
-  if not @ledger.is_finished() and @ready.peek() is some(first) {
-    @hours.get(first.follower())?.next_chance(@ends_at, now) is not none
+  if not @ledger.is_finished() and @line.first() is some(first) {
+    @hours.get(first)?.next_chance(@ends_at, now) is not none
   }
 }
 
@@ -217,22 +172,21 @@ fn Coordinator.skip_missed(edit self, now: Moment) {
   claim if (old self).gave_up_rightly(now) { @gave_up_rightly(now) }
 
   if @ledger.is_finished() { return }
-  while @ready.peek()?.follower() is some(follower)
-      and @hours[follower].next_chance(@ends_at, now) is none {
+  while @line.first() is some(follower) and @hours[follower].next_chance(@ends_at, now) is none {
     @ledger.give_up(follower)
-    @ready.pop(is_ahead)
+    _ = @line.take_first()
   }
 }
 
 spec fn Coordinator.line_is_current(self, now: Moment) -> Bool {
-  @first_has_chance(now) and every sleeper in @sleepers.items() { sleeper.wakes > now }
+  @first_has_chance(now) and every sleeper in @line.sleepers.items() { sleeper.wakes > now }
 }
 
 fn Coordinator.update_line(edit self, now: Moment) {
   claim @ledger.only_gave_up(old @ledger) and @line_is_current(now)
   claim if (old self).gave_up_rightly(now) { @gave_up_rightly(now) }
 
-  @wake_sleepers(now)
+  @line.wake_sleepers(@ledger, now)
   @skip_missed(now)
 }
 
@@ -245,13 +199,8 @@ fn Coordinator.watch_clock(edit self, now: Moment) {
   }
 }
 
-// If there's no room for the first in line, there's none for anyone behind them.
-fn has_room_for_first(ledger: Ledger, ready: Heap<Turn>) -> Bool {
-  ready.peek() is some(first) and ledger.has_room_for(first.follower())
-}
-
 fn Coordinator.new_grant(edit self, worker: WorkerId, now: Moment) -> Grant {
-  proved require has_room_for_first(@ledger, @ready), not @watchlist.leases.has(worker)
+  proved require @line.first_has_room(@ledger), not @watchlist.leases.has(worker)
   proved require @first_has_chance(now)
 
   claim @ledger.only_lent(old @ledger) and is_backed(result, @ledger) and @ledger.held > 0
@@ -261,7 +210,7 @@ fn Coordinator.new_grant(edit self, worker: WorkerId, now: Moment) -> Grant {
   // Those who are reserved go first. Otherwise, nobody who is ready is passed over for someone who
   // was listed later.
   claim every recipient in result.recipients {
-    every turn in @ready.items() {
+    every turn in @line.ready.items() {
       if @ledger.owed_a_place.has(recipient.follower) == @ledger.owed_a_place.has(turn.follower()) {
         recipient.follower <= turn.follower()
       } else {
@@ -273,11 +222,11 @@ fn Coordinator.new_grant(edit self, worker: WorkerId, now: Moment) -> Grant {
   @last_portion += 1
   portion = @last_portion
   var recipients = List<Recipient>()
-  while recipients.size < @portion_size and has_room_for_first(@ledger, @ready) {
+  while recipients.size < @portion_size and @line.first_has_room(@ledger) {
     invariant @ledger.only_lent(old @ledger)
     invariant if (old self).gave_up_rightly(now) { @gave_up_rightly(now) }
     invariant @ledger.held >= recipients.size
-    invariant recipients.size > 0 or identical(@ready, old @ready)
+    invariant recipients.size > 0 or identical(@line.ready, old @line.ready)
     invariant every ticket: Ticket {
       if @ledger.holds(ticket) and not (old @ledger).holds(ticket) {
         any recipient in recipients {
@@ -286,7 +235,7 @@ fn Coordinator.new_grant(edit self, worker: WorkerId, now: Moment) -> Grant {
       }
     }
 
-    follower = @ready.pop(is_ahead)?.follower() else break
+    follower = @line.take_first() else break
     if @hours[follower].next_chance(@ends_at, now) is none {
       @ledger.give_up(follower)
       continue
@@ -316,13 +265,13 @@ fn Coordinator.next_assignment(edit self, worker: WorkerId, now: Moment) -> Mess
 
   // A worker only rests for long if no share is out, and then only until the first sleeper wakes.
   claim if result is :rest(_, until) and until > now + poll_time {
-    @ledger.held == 0 and every sleeper in @sleepers.items() { until <= sleeper.wakes }
+    @ledger.held == 0 and every sleeper in @line.sleepers.items() { until <= sleeper.wakes }
   }
 
   // A worker that still has a lease hasn't heard of it.
   if @watchlist.leases.get(worker) is some(grant) { return :grant(grant) }
-  if has_room_for_first(@ledger, @ready) { return :grant(@new_grant(worker, now)) }
-  if @ledger.held == 0 and @sleepers.peek() is some(first) { return :rest(worker, first.wakes) }
+  if @line.first_has_room(@ledger) { return :grant(@new_grant(worker, now)) }
+  if @ledger.held == 0 and @line.first_waking() is some(wakes) { return :rest(worker, wakes) }
   :rest(worker, now + poll_time)
 }
 
