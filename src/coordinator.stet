@@ -2,7 +2,7 @@
 // the inboxes. All of its state is durable.
 import ./clock { OpenHours, is_too_late }
 import ./ledger { Ending, Ledger }
-import ./line { Line }
+import ./line { Line, rightly_missed, the_first_is_ahead_of_all }
 import ./protocol { Follower, Grant, Message, PortionId, Progress, Recipient, Report, Ticket }
 import ./protocol { Verdict, WorkerId, retry_time, send_time }
 import ./watchlist { Watchlist }
@@ -60,25 +60,6 @@ pub spec fn is_backed(grant: Grant, ledger: Ledger) -> Bool {
 pub spec fn passes_on(grant: Grant, hours: [OpenHours]) -> Bool {
   every recipient in grant.recipients {
     recipient.follower < hours.size and recipient.hours == hours[recipient.follower]
-  }
-}
-
-// Each follower who was given up on has no chance from `now` on. Without a deadline, that's because
-// they never had one.
-pub spec fn rightly_missed(
-  ledger: Ledger,
-  hours: [OpenHours],
-  ends_at: Moment?,
-  now: Moment,
-) -> Bool {
-  opaque
-
-  every follower, status in ledger.statuses {
-    if status is :missed {
-      follower < hours.size
-        and hours[follower].has_no_chance(ends_at, now)
-        and (ends_at is not none or not hours[follower].is_ever_open())
-    }
   }
 }
 
@@ -142,13 +123,19 @@ fn Coordinator.settle(edit self, ticket: Ticket, ending: Ending, now: Moment) ->
   true
 }
 
-fn Coordinator.note_progress(edit self, ticket: Ticket, progress: Progress, now: Moment) {
+// Returns whether this took back a leftover. A repeat of a report takes back nothing.
+fn Coordinator.note_progress(edit self, ticket: Ticket, progress: Progress, now: Moment) -> Bool {
   match progress {
-    :unsent => if @settle(ticket, :unused, now) { @tally.handed_off += 1 }
+    :unsent => if @settle(ticket, :unused, now) {
+      @tally.handed_off += 1
+      return true
+    }
     :set_aside => if @settle(ticket, :unused, now) { @tally.set_aside += 1 }
     :answered(verdict) => _ = @settle(ticket, ending_of(verdict), now)
     :uncertain => {}
   }
+
+  false
 }
 
 // The cap has room for somebody who is ready or due to wake.
@@ -172,10 +159,7 @@ fn Coordinator.skip_missed(edit self, now: Moment) {
   claim if (old self).gave_up_rightly(now) { @gave_up_rightly(now) }
 
   if @ledger.is_finished() { return }
-  while @line.first() is some(follower) and @hours[follower].next_chance(@ends_at, now) is none {
-    @ledger.give_up(follower)
-    _ = @line.take_first()
-  }
+  while @line.drop_first_if_missed(edit @ledger, @hours, @ends_at, now) {}
 }
 
 spec fn Coordinator.line_is_current(self, now: Moment) -> Bool {
@@ -207,16 +191,9 @@ fn Coordinator.new_grant(edit self, worker: WorkerId, now: Moment) -> Grant {
   claim result.recipients.size > 0 and passes_on(result, @hours)
   claim if (old self).gave_up_rightly(now) { @gave_up_rightly(now) }
 
-  // Those who are reserved go first. Otherwise, nobody who is ready is passed over for someone who
-  // was listed later.
+  // Nobody who is ready is passed over.
   claim every recipient in result.recipients {
-    every turn in @line.ready.items() {
-      if @ledger.owed_a_place.has(recipient.follower) == @ledger.owed_a_place.has(turn.follower()) {
-        recipient.follower <= turn.follower()
-      } else {
-        @ledger.owed_a_place.has(recipient.follower)
-      }
-    }
+    @line.is_all_behind(recipient.follower, @ledger.owed_a_place)
   }
 
   @last_portion += 1
@@ -226,7 +203,17 @@ fn Coordinator.new_grant(edit self, worker: WorkerId, now: Moment) -> Grant {
     invariant @ledger.only_lent(old @ledger)
     invariant if (old self).gave_up_rightly(now) { @gave_up_rightly(now) }
     invariant @ledger.held >= recipients.size
+    invariant @line.is_ranked_by(@ledger)
     invariant recipients.size > 0 or identical(@line.ready, old @line.ready)
+    invariant every recipient in recipients {
+      @line.is_all_behind(recipient.follower, @ledger.owed_a_place)
+    }
+
+    invariant every recipient in recipients {
+      @ledger.has_issued(Ticket { worker, portion, follower: recipient.follower })
+        and @hours.get(recipient.follower) == recipient.hours
+    }
+
     invariant every ticket: Ticket {
       if @ledger.holds(ticket) and not (old @ledger).holds(ticket) {
         any recipient in recipients {
@@ -235,12 +222,9 @@ fn Coordinator.new_grant(edit self, worker: WorkerId, now: Moment) -> Grant {
       }
     }
 
+    if @line.drop_first_if_missed(edit @ledger, @hours, @ends_at, now) { continue }
+    proof the_first_is_ahead_of_all(@line, @ledger)
     follower = @line.take_first() else break
-    if @hours[follower].next_chance(@ends_at, now) is none {
-      @ledger.give_up(follower)
-      continue
-    }
-
     @ledger.lend(Ticket { worker, portion, follower })
     recipients.push(Recipient { follower, hours: @hours[follower] })
   }
@@ -248,6 +232,7 @@ fn Coordinator.new_grant(edit self, worker: WorkerId, now: Moment) -> Grant {
   // That's twice what a healthy worker needs, and time to repeat a few offers.
   time_allowed = 2 * send_time * recipients.size + 3 * retry_time
   grant = Grant { worker, portion, recipients, time_allowed, ends_at: @ends_at }
+  prove is_backed(grant, @ledger) and grant.recipients.size > 0 and passes_on(grant, @hours)
   @watchlist.begin_lease(grant, expires_at: now + time_allowed + grace_time)
   grant
 }
@@ -294,17 +279,19 @@ pub fn Coordinator.on_report(edit self, report: Report, now: Moment) -> Message 
   // From the deadline on, no new portion is granted.
   claim if @ends_at is some(end) and end <= now { @last_portion == old @last_portion }
 
-  handed_off = @tally.handed_off
+  var has_leftovers = false
   for follower, progress in report.progress {
     invariant @ledger.only_settled(old @ledger, ticket => reported_ending(report, ticket))
 
-    @note_progress(report.ticket(follower), progress, now)
+    if @note_progress(report.ticket(follower), progress, now) { has_leftovers = true }
   }
 
   @watchlist.end_lease(@ledger, report.worker, report.portion, now)
   @update_line(now)
   if @ledger.is_finished() { return :dismiss(report.worker) }
-  if @tally.handed_off > handed_off { return :rest(report.worker, now + step_aside_time) }
+
+  // A worker that ran out of time is slow, and would otherwise get its own leftovers straight back.
+  if has_leftovers { return :rest(report.worker, now + step_aside_time) }
   @next_assignment(report.worker, now)
 }
 

@@ -1,4 +1,5 @@
 // The followers who are waiting for a ticket. Each is either ready, or set aside until they wake.
+import ./clock { OpenHours }
 import ./ledger { Ledger, Status }
 import ./protocol { Follower }
 
@@ -39,6 +40,18 @@ pub spec fn Line.is_ranked_by(self, ledger: Ledger) -> Bool {
   every turn in @ready.items() { turn == turn_of(ledger, turn.follower()) }
 }
 
+// Nobody who is ready should go before this follower. Those who are owed a place go first, and
+// otherwise the order is the lists'.
+pub spec fn Line.is_all_behind(self, follower: Follower, owed_a_place: Set<Follower>) -> Bool {
+  every turn in @ready.items() {
+    if owed_a_place.has(follower) == owed_a_place.has(turn.follower()) {
+      follower <= turn.follower()
+    } else {
+      owed_a_place.has(follower)
+    }
+  }
+}
+
 // Everyone starts out ready.
 pub fn Line.new(ledger: Ledger) -> Line {
   everyone = List.filled_by(ledger.statuses.size, follower => turn_of(ledger, Follower(follower)))
@@ -47,11 +60,64 @@ pub fn Line.new(ledger: Ledger) -> Line {
 
 pub fn Line.first(self) -> Follower? { @ready.peek()?.follower() }
 
-pub fn Line.take_first(edit self) -> Follower? { @ready.pop(is_ahead)?.follower() }
+pub proof fn the_first_is_ahead_of_all(line: Line, ledger: Ledger) {
+  require line.is_ranked_by(ledger)
+
+  claim if line.first() is some(follower) { line.is_all_behind(follower, ledger.owed_a_place) }
+}
+
+pub fn Line.take_first(edit self) -> Follower? {
+  claim every turn in @ready.items() { (old @ready).items().has(turn) }
+
+  @ready.pop(is_ahead)?.follower()
+}
 
 // If there's no room for the first in line, there's none for anyone behind them.
 pub fn Line.first_has_room(self, ledger: Ledger) -> Bool {
   @first() is some(follower) and ledger.has_room_for(follower)
+}
+
+// Each follower who was given up on has no chance from `now` on. Without a deadline, that's because
+// they never had one.
+pub spec fn rightly_missed(
+  ledger: Ledger,
+  hours: [OpenHours],
+  ends_at: Moment?,
+  now: Moment,
+) -> Bool {
+  opaque
+
+  every follower, status in ledger.statuses {
+    if status is :missed {
+      follower < hours.size
+        and hours[follower].has_no_chance(ends_at, now)
+        and (ends_at is not none or not hours[follower].is_ever_open())
+    }
+  }
+}
+
+// Gives up on the first in line if they have no chance left, and returns whether it did.
+pub fn Line.drop_first_if_missed(
+  edit self,
+  edit ledger: Ledger,
+  hours: [OpenHours],
+  ends_at: Moment?,
+  now: Moment,
+) -> Bool {
+  proved require @matches(ledger)
+
+  claim result
+    == ((old self).first() is some(first) and hours[first].next_chance(ends_at, now) is none)
+  claim @matches(ledger) and ledger.only_gave_up(old ledger)
+  claim if rightly_missed(old ledger, hours, ends_at, now) {
+    rightly_missed(ledger, hours, ends_at, now)
+  }
+
+  follower = @first() else return false
+  if hours[follower].next_chance(ends_at, now) is not none { return false }
+  ledger.give_up(follower)
+  _ = @take_first()
+  true
 }
 
 pub fn Line.set_aside(edit self, follower: Follower, wakes: Moment) {
