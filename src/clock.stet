@@ -56,11 +56,11 @@ spec fn minutes_between(from: TimeOfDay, to: TimeOfDay) -> Int {
   (to.minute - from.minute).floor_mod(minutes_per_day)
 }
 
-pub fn is_quiet(hours: DailyHours?, now: Moment) -> Bool {
-  // It's quiet if the quiet hours last began less than their length ago.
+pub fn is_within(hours: DailyHours?, now: Moment) -> Bool {
+  // The hours last began less than their length ago.
   claim result
-    == (hours is some(quiet)
-      and minutes_between(quiet.from, TimeOfDay.at(now)) < minutes_between(quiet.from, quiet.to))
+    == (hours is some(daily)
+      and minutes_between(daily.from, TimeOfDay.at(now)) < minutes_between(daily.from, daily.to))
 
   some(DailyHours { from, to }) = hours else return false
   minute = TimeOfDay.at(now).minute
@@ -71,22 +71,22 @@ pub fn is_quiet(hours: DailyHours?, now: Moment) -> Bool {
   }
 }
 
-// Returns the first moment from `now` on that isn't quiet.
-pub fn next_waking(hours: DailyHours?, now: Moment) -> Moment {
+// Returns the first moment from `now` on that's outside these hours.
+pub fn next_outside(hours: DailyHours?, now: Moment) -> Moment {
   // This leaves out the first and last days that a Moment can hold, 18,000 years away.
   claim if (now + 24h) - (now - 24h) == 48h {
     result < now + 24h
-      and not is_quiet(hours, result)
-      and (if is_quiet(hours, now) { TimeOfDay.at(result) == hours?.to } else { result == now })
+      and not is_within(hours, result)
+      and (if is_within(hours, now) { TimeOfDay.at(result) == hours?.to } else { result == now })
   }
 
   claim now <= result and every moment: Moment {
-    if now <= moment < result { is_quiet(hours, moment) }
+    if now <= moment < result { is_within(hours, moment) }
   }
 
-  quiet = hours else return now
-  if not is_quiet(quiet, now) { return now }
-  minutes_left = (quiet.to.minute - TimeOfDay.at(now).minute).floor_mod(minutes_per_day)
+  daily = hours else return now
+  if not is_within(daily, now) { return now }
+  minutes_left = (daily.to.minute - TimeOfDay.at(now).minute).floor_mod(minutes_per_day)
   into_minute = 1us * now.micros().floor_mod(60_000_000)
   now + (1m * minutes_left - into_minute)
 }
@@ -103,12 +103,12 @@ fn OpenHours.off_hours(self) -> DailyHours? {
 pub fn OpenHours.is_open(self, now: Moment) -> Bool {
   // It isn't quiet, and any sending hours last began less than their length ago.
   claim result
-    == (not is_quiet(@quiet, now)
+    == (not is_within(@quiet, now)
       and (if @sending is some(hours) {
         minutes_between(hours.from, TimeOfDay.at(now)) < minutes_between(hours.from, hours.to)
       }))
 
-  not is_quiet(@quiet, now) and not is_quiet(@off_hours(), now)
+  not is_within(@quiet, now) and not is_within(@off_hours(), now)
 }
 
 pub fn OpenHours.is_ever_open(self) -> Bool {
@@ -134,9 +134,9 @@ pub fn OpenHours.next_open(self, now: Moment) -> Moment? {
   if not @is_ever_open() { return none }
 
   // They may be asleep again by the time that the sending hours begin.
-  awake = next_waking(@quiet, now)
-  allowed = next_waking(@off_hours(), awake)
-  next_waking(@quiet, allowed)
+  awake = next_outside(@quiet, now)
+  allowed = next_outside(@off_hours(), awake)
+  next_outside(@quiet, allowed)
 }
 
 pub type Day = Int where 1 <= it <= 999

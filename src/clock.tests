@@ -2,24 +2,24 @@ import ./helpers { at, hours }
 
 test "quiet hours include their start and leave out their end" {
   lunch = hours("12:00-13:00")
-  expect not is_quiet(lunch, at("12:00") - 1us) and is_quiet(lunch, at("12:00"))
-  expect is_quiet(lunch, at("13:00") - 1us) and not is_quiet(lunch, at("13:00"))
-  expect not is_quiet(none, at("12:30"))
+  expect not is_within(lunch, at("12:00") - 1us) and is_within(lunch, at("12:00"))
+  expect is_within(lunch, at("13:00") - 1us) and not is_within(lunch, at("13:00"))
+  expect not is_within(none, at("12:30"))
 }
 
 test "quiet hours run past midnight, and come back every day" {
   night = hours("21:00-08:00")
   later = 24h * each(0, 1, 100_000)
-  expect is_quiet(night, at(each("21:00", "23:59", "00:00", "07:59")) + later)
-  expect not is_quiet(night, at(each("08:00", "20:59")) + later)
-  expect next_waking(night, at("22:10") + 5s + later) == at("08:00") + 24h + later
+  expect is_within(night, at(each("21:00", "23:59", "00:00", "07:59")) + later)
+  expect not is_within(night, at(each("08:00", "20:59")) + later)
+  expect next_outside(night, at("22:10") + 5s + later) == at("08:00") + 24h + later
 }
 
 test "a sleeper wakes as soon as the quiet hours end" (quiet: DailyHours, ms: u32) {
   now = Moment.from_ms(ms)
-  waking = next_waking(quiet, now)
-  expect now <= waking < now + 24h and not is_quiet(quiet, waking)
-  expect if is_quiet(quiet, now) { is_quiet(quiet, waking - 1us) } else { waking == now }
+  waking = next_outside(quiet, now)
+  expect now <= waking < now + 24h and not is_within(quiet, waking)
+  expect if is_within(quiet, now) { is_within(quiet, waking - 1us) } else { waking == now }
 }
 
 test "quiet hours read back" (quiet: DailyHours) { expect DailyHours.read("{quiet}") == quiet }

@@ -97,9 +97,9 @@ pub fn Coordinator.new(
 }
 
 pub table ending_of(verdict: Verdict) -> Ending {
-  :delivered                                    => :delivered
-  :opted_out                                    => :opted_out
-  :too_late or :asleep or :off_hours or :closed => :unused
+  :delivered                                      => :delivered
+  :opted_out                                      => :opted_out
+  :too_late or :asleep or :off_hours or :canceled => :unused
 }
 
 // An uncertain send hasn't ended, so it goes on holding its share.

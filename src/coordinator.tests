@@ -69,7 +69,7 @@ test "a silent worker's tickets hold their share until the inboxes answer" {
   expect coordinator.checks(later) == [0, 1]
   expect coordinator.hear(1, now: later) == :rest(1, later + poll_time)
 
-  coordinator.on_finding(ticket(1, 0), :closed, later)
+  coordinator.on_finding(ticket(1, 0), :canceled, later)
   expect coordinator.checks(later + retry_time) == [1]
   expect granted(coordinator.hear(1, now: later)) == [0]
 }
@@ -231,7 +231,7 @@ test "a reserved place is kept through a crash, and the check that follows" {
   expect granted(coordinator.hear(0)) == [1]
   later = noon + 1m
   expect coordinator.checks(later) == [1]
-  coordinator.on_finding(ticket(1, 1), :closed, later)
+  coordinator.on_finding(ticket(1, 1), :canceled, later)
   expect coordinator.hear(1, now: later) == :rest(1, at("13:00"))
 }
 

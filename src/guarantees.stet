@@ -1,7 +1,8 @@
-// What a business can rely on. These hold in every state that a cluster can reach, whatever was
-// lost, repeated, delayed or crashed on the way. The followers' own rules are claims on `Mailbox`.
+// What a business and its followers can rely on, whatever was lost, repeated, delayed or crashed.
+// A guarantee about a `Cluster` holds in every state that the nodes can reach. One about a
+// `Simulation` judges a run by its campaign. The lemmas that do the counting come last.
 import ./campaign { Campaign, Person }
-import ./clock { OpenHours, is_quiet }
+import ./clock { OpenHours, is_within }
 import ./cluster { Cluster }
 import ./protocol { Follower, Ticket }
 import ./safety { World }
@@ -48,7 +49,7 @@ pub proof fn a_finished_ledger_is_true(cluster: Cluster, follower: Follower) {
 
 // The moment is open for this person, and before any deadline.
 pub spec fn is_allowed(campaign: Campaign, person: Person, moment: Moment) -> Bool {
-  not is_quiet(person.quiet, moment)
+  not is_within(person.quiet, moment)
     and (person.has_consented or OpenHours { sending: campaign.sending_hours }.is_open(moment))
     and (if campaign.ends_at is some(end) { moment < end })
 }

@@ -1,6 +1,6 @@
 // An inbox node keeps the mailboxes of some followers, and has the last word on every delivery.
 // All of its state is durable.
-import ./clock { OpenHours, is_quiet, is_too_late }
+import ./clock { OpenHours, is_within, is_too_late }
 import ./protocol { Follower, PortionId, Ticket, Verdict }
 
 pub data Delivery { ticket: Ticket, at: Moment }
@@ -9,7 +9,7 @@ pub type Mailbox {
   pub readonly hours: OpenHours,
   pub readonly has_opted_out: Bool = false,
   pub readonly delivery: Delivery? = none,
-  pub readonly closed_through: PortionId = 0,  // Tickets up to this portion are refused.
+  pub readonly canceled_through: PortionId = 0,  // Tickets up to this portion are refused.
 }
   // The announcement never arrives in quiet hours, or outside sending hours that bind the follower.
   claim if @delivery is some(delivery) { @hours.is_open(delivery.at) }
@@ -24,24 +24,24 @@ pub spec fn Mailbox.follows(self, before: Mailbox) -> Bool {
       before.verdict(delivery.ticket) is none
     })
     and @hours == before.hours
-    and @closed_through >= before.closed_through
+    and @canceled_through >= before.canceled_through
 }
 
 // Returns why this ticket can never be accepted from now on, or none if it still could be.
 pub fn Mailbox.verdict(self, ticket: Ticket) -> Verdict? {
   if @delivery is not none { return :delivered }
   if @has_opted_out { return :opted_out }
-  if ticket.portion <= @closed_through { :closed } else { none }
+  if ticket.portion <= @canceled_through { :canceled } else { none }
 }
 
-fn Mailbox.close(edit self, ticket: Ticket) {
-  @closed_through = max(@closed_through, ticket.portion)
+fn Mailbox.cancel(edit self, ticket: Ticket) {
+  @canceled_through = max(@canceled_through, ticket.portion)
 }
 
 // Returns why an offer can't be accepted at this moment, or none if it can.
 fn refusal(hours: OpenHours, ends_at: Moment?, now: Moment) -> Verdict? {
   if is_too_late(ends_at, now) { return :too_late }
-  if is_quiet(hours.quiet, now) { return :asleep }
+  if is_within(hours.quiet, now) { return :asleep }
   if hours.is_open(now) { none } else { :off_hours }
 }
 
@@ -49,7 +49,7 @@ fn Mailbox.offer(edit self, ticket: Ticket, ends_at: Moment?, now: Moment) -> Ve
   if @verdict(ticket) is some(verdict) { return verdict }
   if refusal(@hours, ends_at, now) is some(verdict) {
     // This answer frees the share, so a copy of the offer mustn't get in after the follower wakes.
-    @close(ticket)
+    @cancel(ticket)
     return verdict
   }
 
@@ -61,8 +61,8 @@ fn Mailbox.check(edit self, ticket: Ticket) -> Verdict {
   if @verdict(ticket) is some(verdict) { return verdict }
 
   // The offer may still be on its way, so "it didn't arrive" has to be made to stay true.
-  @close(ticket)
-  :closed
+  @cancel(ticket)
+  :canceled
 }
 
 fn Mailbox.opt_out(edit self) { @has_opted_out = true }
@@ -88,7 +88,7 @@ pub fn Inbox.add_mailbox(edit self, follower: Follower, hours: OpenHours) {
 pub fn Inbox.offer(edit self, ticket: Ticket, now: Moment) -> Verdict {
   // Refusing everything would keep the other rules, so this says what has to be accepted.
   spec mailbox = (old @mailboxes)[ticket.follower]
-  claim if ticket.portion > mailbox.closed_through
+  claim if ticket.portion > mailbox.canceled_through
       and not mailbox.has_opted_out
       and not is_too_late(@ends_at, now)
       and mailbox.hours.is_open(now) {

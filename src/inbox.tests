@@ -16,7 +16,7 @@ test "only the first offer is delivered" {
 test "an offer refused in quiet hours stays refused, but a new ticket works in the morning" {
   var inbox = night_inbox()
   expect inbox.offer(ticket(1, 7), at("07:59")) == :asleep
-  expect inbox.offer(ticket(1, 7), at("08:00")) == :closed
+  expect inbox.offer(ticket(1, 7), at("08:00")) == :canceled
   expect inbox.mailboxes[7].delivery is none
   expect inbox.offer(ticket(2, 7), at("08:00")) == :delivered
 }
@@ -38,9 +38,9 @@ test "a delivery still counts after an opt-out" {
 
 test "a check shuts out the offer that it overtook, and a stale check reopens nothing" {
   var inbox = night_inbox()
-  expect inbox.check(ticket(2, 7)) == :closed
-  expect inbox.check(ticket(1, 7)) == :closed
-  expect inbox.offer(ticket(2, 7), at("12:00")) == :closed
+  expect inbox.check(ticket(2, 7)) == :canceled
+  expect inbox.check(ticket(1, 7)) == :canceled
+  expect inbox.offer(ticket(2, 7), at("12:00")) == :canceled
   expect inbox.offer(ticket(3, 7), at("12:00")) == :delivered
 }
 
@@ -49,7 +49,7 @@ test "an offer outside the sending hours stays refused, and quiet hours are the 
   inbox.add_mailbox(7, OpenHours { quiet: hours("23:00-07:00"), sending: hours("08:00-21:00") })
   (time, verdict) = each(("06:59", Verdict.asleep), ("07:59", Verdict.off_hours))
   expect inbox.offer(ticket(1, 7), at(time)) == verdict
-  expect inbox.offer(ticket(1, 7), at("08:00")) == :closed
+  expect inbox.offer(ticket(1, 7), at("08:00")) == :canceled
   expect inbox.offer(ticket(2, 7), at("08:00")) == :delivered
 }
 

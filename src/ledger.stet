@@ -126,6 +126,7 @@ pub fn Ledger.holds(self, ticket: Ticket) -> Bool {
 
 // Takes one unit of the cap for this ticket: the follower's own place, if one is kept for them.
 pub fn Ledger.lend(edit self, ticket: Ticket) {
+  // The first lets the body skip its own guards. The second makes every caller prove the condition.
   require @has_room_for(ticket.follower), @statuses.get(ticket.follower) == Status.waiting
   proved require @has_room_for(ticket.follower), @statuses.get(ticket.follower) == Status.waiting
 

@@ -16,7 +16,7 @@ pub type Verdict =
   | too_late   // The ticket arrived at or after the campaign's deadline.
   | asleep     // The ticket arrived in quiet hours. A later one may be accepted.
   | off_hours  // It arrived outside the sending hours. A later one may be accepted.
-  | closed     // The ticket was canceled unused. A later one may be accepted.
+  | canceled   // The ticket was canceled unused. A later one may be accepted.
 
 pub data Recipient { follower: Follower, hours: OpenHours }
 

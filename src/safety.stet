@@ -49,7 +49,7 @@ pub spec fn World.bears_out(self, ticket: Ticket, verdict: Verdict) -> Bool {
   match verdict {
     :delivered => @has_received(ticket.follower)
     :opted_out => @has_declined(ticket.follower)
-    :too_late | :asleep | :off_hours | :closed => @is_void(ticket)
+    :too_late | :asleep | :off_hours | :canceled => @is_void(ticket)
   }
 }
 

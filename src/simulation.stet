@@ -102,8 +102,8 @@ pub spec fn Simulation.is_on_track(self) -> Bool {
   @alarms_are_set() and every at: Moment, event: Event { not @lacks(at, event) }
 }
 
-// The nodes have the campaign's own cap and deadline, each follower's own hours, and the
-// reservations of those who hadn't opted out by the start.
+// The nodes have the campaign's own cap and deadline, each follower's own hours, and owe a place to
+// the reserved who hadn't opted out by the start.
 spec fn is_set_up_for(cluster: Cluster, campaign: Campaign) -> Bool {
   cluster.coordinator.ledger.cap == campaign.cap
     and every follower: Follower {

@@ -19,7 +19,7 @@ table verdict_text(verdict: Verdict) -> Str {
   :too_late  => "refused too late"
   :asleep    => "refused in quiet hours"
   :off_hours => "refused outside sending hours"
-  :closed    => "canceled unused"
+  :canceled  => "canceled unused"
 }
 
 fn ticket_text(campaign: Campaign, ticket: Ticket) -> Text {

@@ -5,7 +5,8 @@ import ./protocol { Verdict, WorkerId, retry_time }
 
 data Errand { recipient: Recipient, due: Moment }
 
-type Activity = sending(deadline: Moment) | reporting(due: Moment) | dismissed
+// Sending stops at the portion's time limit, or at the campaign's deadline if that's sooner.
+type Activity = sending(stops_at: Moment) | reporting(due: Moment) | dismissed
 
 pub type Worker {
   pub readonly id: WorkerId,
@@ -56,7 +57,7 @@ fn Worker.is_sending(self) -> Bool { @activity is :sending(_) }
 
 // It has errands left, and time for them. Once it doesn't, its next step ends the portion.
 pub fn Worker.can_continue(self, now: Moment) -> Bool {
-  @activity is :sending(deadline) and now < deadline and not @errands.is_empty()
+  @activity is :sending(stops_at) and now < stops_at and not @errands.is_empty()
 }
 
 pub spec fn Worker.is_dismissed(self) -> Bool { @activity is :dismissed }
@@ -70,7 +71,7 @@ pub fn Worker.due(self) -> Moment? {
   claim (result is none) == @is_dismissed()
 
   match @activity {
-    :sending(deadline) => min(deadline, @errands.first()?.due else Moment.epoch())
+    :sending(stops_at) => min(stops_at, @errands.first()?.due else Moment.epoch())
     :reporting(due) => due
     :dismissed => none
   }

@@ -59,7 +59,7 @@ test "a receipt from an earlier portion says nothing of this one" {
   var worker = Worker(0, noon)
   worker.on_grant(grant(2), noon)
   expect worker.step(noon) == :offer(ticket(2, 0))
-  worker.on_receipt(ticket(1, 0), :closed)
+  worker.on_receipt(ticket(1, 0), :canceled)
   expect worker.step(noon + 2s) == report(2, [:uncertain, :unsent, :unsent])
 }
 
