@@ -57,10 +57,3 @@
   name as the field at fault spells it.
 - A refusal shows a name's own characters, however the JSON escaped them. Only quotes and backslashes (`\"`
   and `\\`) and control characters are escaped. A name of over 100 bytes may be cut short with `...`.
-
-### Totals
-- The totals under the outcomes count events, so one follower may be in them several times.
-- Someone who is passed over for having no open moment left isn't counted in `sleepers set aside`.
-- `uncertain sends checked` counts each send (a follower in a portion) that an inbox was asked about,
-  once, whether or not the question arrived.
-- A message that the network repeats counts twice in `messages sent`, as either copy can be lost.
