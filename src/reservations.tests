@@ -66,6 +66,17 @@ test "a reserved place is kept until the sending hours begin" with scenarios {
   with_tool(() => { expect outcomes_of(campaign, no_faults) == expected })
 }
 
+test "a place that's freed by a later opt-out goes to the first in line" with scenarios {
+  campaign = """
+    \{
+      "starts_at": "22:00", "cap": 1, "lists": \{"x": ["a", "b", "c"]},
+      "reserved": ["c"], "quiet_hours": \{"c": "21:00-07:00"}, "opt_outs": \{"c": 60}
+    }
+    """
+  expected = "a\tdelivered\nb\tover the cap\nc\topted out\n"
+  with_tool(() => { expect outcomes_of(campaign, no_faults) == expected })
+}
+
 test "reserving nobody changes nothing" with scenarios {
   fields = """
     "starts_at": "22:00", "cap": 1, "lists": \{"x": ["a", "b"]},
