@@ -94,14 +94,17 @@ spec fn Form.can_apply<T>(self, settings: Map<Text, T>) -> Bool {
   }
 }
 
+spec fn Roster.can_apply<T>(self, settings: Map<Text, T>) -> Bool {
+  every name, _ in settings {
+    @audience.has(unicode.nfc(name)) and is_only_spelling(name, settings)
+  }
+}
+
 // Returns each follower's value in a field that gives values by name. Skipping an unknown name
 // could hide a typo, and then disturb the person that it meant.
 fn by_follower<T: Plain + Equal>(roster: Roster, field: Str, settings: Map<Text, T>) -> List<T?> {
   spec audience = roster.audience
-  claim succeeds == every name, _ in settings {
-    audience.has(unicode.nfc(name)) and is_only_spelling(name, settings)
-  }
-
+  claim succeeds == roster.can_apply(settings)
   claim if succeeds {
     result.size == audience.size
       and every name, value in settings {
@@ -142,12 +145,18 @@ fn by_follower<T: Plain + Equal>(roster: Roster, field: Str, settings: Map<Text,
 }
 
 fn record_quiet_hours(edit roster: Roster, quiet_hours: Map<Text, DailyHours>) {
+  claim succeeds == (old roster).can_apply(quiet_hours)
+  claim every key: Text { roster.audience.has(key) == (old roster).audience.has(key) }
+
   for follower, hours in by_follower(roster, "quiet_hours", quiet_hours) {
     roster.audience.value_at(follower).quiet = hours
   }
 }
 
 fn record_opt_outs(edit roster: Roster, opt_outs: Map<Text, Size>, starts_at: Moment) {
+  claim succeeds == (old roster).can_apply(opt_outs)
+  claim every key: Text { roster.audience.has(key) == (old roster).audience.has(key) }
+
   for follower, delay in by_follower(roster, "opt_outs", opt_outs) {
     if delay is some(seconds) {
       roster.audience.value_at(follower).opts_out_at = starts_at + Duration.from_seconds(seconds)
