@@ -1,7 +1,7 @@
 // What the command prints of each follower, and its totals.
 import server/scenarios { CommandResult, run_command }
 import ./command { account_of, no_faults, outcomes_of, printed_total }
-import ./helpers { doyun, jiwoo, minjun, minjun_decomposed, seoyeon }
+import ./helpers { minjun, minjun_decomposed }
 import ./main { with_tool }
 
 test "the example's account lists every follower once" with scenarios {

@@ -16,10 +16,7 @@ fn expect_refusal_names(at_fault: Str, fields: Str) {
 test "an invalid campaign exits with 1, and says where" with scenarios {
   (field, message) = each(
     (`"opt_outs": {"서연": 0}`, `opt_outs names "서연", who isn't on any list`),
-    (
-      `"quiet_hours": {"민준": "9-5"}`,
-      `"quiet_hours.민준": must be two different times, as in 21:00-08:00`,
-    ),
+    (`"quiet_hours": {"민준": "9-5"}`, `"quiet_hours.민준": ` + bad_hours),
   )
   campaign = noon_campaign([`"lists": {"all": ["민준"]}`, field])
   with_tool(() => { expect run_campaign(campaign) == refusal(message) })

@@ -4,7 +4,7 @@ import server/scenarios { run_command }
 import ./clock { Deadline, TimeOfDay }
 import ./command { no_faults, output_of, printed_total }
 import ./form { Form, Name }
-import ./helpers { hours, minjun }
+import ./helpers { hours }
 import ./main { with_tool }
 
 test "the trace tells of a crash and its checks, and doesn't change the run" with scenarios {
