@@ -75,6 +75,8 @@ fn merge(lists: Map<Text, List<Name>>) -> Roster {
 }
 
 fn count_entries(lists: Map<Text, List<Name>>) -> Size {
+  claim result == lists.values().sum(list => list.size)
+
   var count = 0
   for _, list in lists { count += list.size }
   count
@@ -94,74 +96,117 @@ spec fn Form.can_apply<T>(self, settings: Map<Text, T>) -> Bool {
   }
 }
 
-spec fn Roster.can_apply<T>(self, settings: Map<Text, T>) -> Bool {
-  every name, _ in settings {
-    @audience.has(unicode.nfc(name)) and is_only_spelling(name, settings)
-  }
-}
+// Gives each person their value in a field that has values by name. Skipping an unknown name could
+// hide a typo, and then disturb the person that it meant.
+fn record_settings<T>(
+  edit roster: Roster,
+  field: Str,
+  settings: Map<Text, T>,
+  has_value: pure fn(Person) -> Bool,
+  with_value: pure fn(Person, T) -> Person,
+) {
+  proved require every _, person in roster.audience { not has_value(person) }
+  proved require every person: Person, value: T { has_value(with_value(person, value)) }
 
-// Returns each follower's value in a field that gives values by name. Skipping an unknown name
-// could hide a typo, and then disturb the person that it meant.
-fn by_follower<T: Plain + Equal>(roster: Roster, field: Str, settings: Map<Text, T>) -> List<T?> {
-  spec audience = roster.audience
-  claim succeeds == roster.can_apply(settings)
+  spec before = (old roster).audience
+  claim succeeds == every name, _ in settings {
+    before.has(unicode.nfc(name)) and is_only_spelling(name, settings)
+  }
+
+  claim every key: Text { roster.audience.has(key) == before.has(key) }
   claim if succeeds {
-    result.size == audience.size
-      and every name, value in settings {
-        audience.position(unicode.nfc(name)) is some(follower) and result[follower] == value
-      }
-      and every follower, value in result {
-        value is none or is_named(audience.key_at(follower), settings.keys())
-      }
+    every name, value in settings {
+      before.get(unicode.nfc(name)) is some(earlier)
+        and roster.audience.get(unicode.nfc(name)) == with_value(earlier, value)
+    }
   }
 
-  var values: List<T?> = List.filled(roster.audience.size, none)
+  claim if succeeds {
+    every key, person in roster.audience {
+      before.get(key) == person or is_named(key, settings.keys())
+    }
+  }
+
   for name, value in settings {
+    invariant every key: Text { roster.audience.has(key) == before.has(key) }
     invariant every done, written in settings {
       _rest.has(done)
-        or (audience.position(unicode.nfc(done)) is some(at)
-          and values[at] == written
-          and every other, _ in settings {
-            _rest.has(other) or other == done or unicode.nfc(other) != unicode.nfc(done)
-          })
+        or (before.get(unicode.nfc(done)) is some(earlier)
+          and roster.audience.get(unicode.nfc(done)) == with_value(earlier, written))
     }
 
-    invariant every at, found in values {
-      found is none or any done, _ in settings {
-        not _rest.has(done) and audience.position(unicode.nfc(done)) == at
-      }
+    invariant every done, _ in settings {
+      _rest.has(done)
+        or (before.has(unicode.nfc(done)) and every other, _ in settings {
+          _rest.has(other) or other == done or unicode.nfc(other) != unicode.nfc(done)
+        })
+    }
+
+    invariant every done, _ in settings { _rest.has(done) or unicode.nfc(done) returns _ }
+    invariant every listed, each in roster.audience {
+      before.get(listed) == each
+        or any done, _ in settings { not _rest.has(done) and unicode.nfc(done) == listed }
     }
 
     key = unicode.nfc(name)
-    follower = roster.audience.position(key) else fail BadSetting.not_listed(field, name)
-    if values[follower] is not none {
+    edit person = roster.audience.get(key) else fail BadSetting.not_listed(field, name)
+    if has_value(person) {
       fail BadSetting.named_twice(field, roster.spellings.get(key) else key)
     }
 
-    values[follower] = value
+    person = with_value(person, value)
   }
 
-  values
+  prove every name, _ in settings { before.has(unicode.nfc(name)) }
+  prove every name, _ in settings { unicode.nfc(name) returns _ }
+  prove every name, _ in settings {
+    every other, _ in settings { other == name or unicode.nfc(other) != unicode.nfc(name) }
+  }
+
+  prove every name, _ in settings { is_only_spelling(name, settings) }
 }
 
 fn record_quiet_hours(edit roster: Roster, quiet_hours: Map<Text, DailyHours>) {
-  claim succeeds == (old roster).can_apply(quiet_hours)
-  claim every key: Text { roster.audience.has(key) == (old roster).audience.has(key) }
+  proved require every _, person in roster.audience { person.quiet is none }
 
-  for follower, hours in by_follower(roster, "quiet_hours", quiet_hours) {
-    roster.audience.value_at(follower).quiet = hours
+  claim if succeeds {
+    every name, hours in quiet_hours { roster.audience.get(unicode.nfc(name))?.quiet == hours }
   }
+
+  record_settings(
+    edit roster,
+    "quiet_hours",
+    quiet_hours,
+    person => person.quiet is not none,
+    (person, hours) => Person { ..person, quiet: hours },
+  )
 }
 
 fn record_opt_outs(edit roster: Roster, opt_outs: Map<Text, Size>, starts_at: Moment) {
-  claim succeeds == (old roster).can_apply(opt_outs)
-  claim every key: Text { roster.audience.has(key) == (old roster).audience.has(key) }
+  proved require every _, person in roster.audience { person.opts_out_at is none }
 
-  for follower, delay in by_follower(roster, "opt_outs", opt_outs) {
-    if delay is some(seconds) {
-      roster.audience.value_at(follower).opts_out_at = starts_at + Duration.from_seconds(seconds)
+  claim if succeeds {
+    every name, seconds in opt_outs {
+      roster.audience.get(unicode.nfc(name))?.opts_out_at == starts_at + 1s * seconds
     }
   }
+
+  claim if succeeds {
+    every key: Text {
+      roster.audience.get(key)?.quiet == (old roster).audience.get(key)?.quiet
+    }
+  }
+
+  record_settings(
+    edit roster,
+    "opt_outs",
+    opt_outs,
+    person => person.opts_out_at is not none,
+    (person, seconds) => Person {
+      ..person,
+      opts_out_at: starts_at + Duration.from_seconds(seconds),
+    },
+  )
 }
 
 spec fn Form.consents(self) -> [Text] { @night_consent else [] }
@@ -284,7 +329,14 @@ pub fn to_campaign(form: Form) -> Campaign {
 
   var roster = merge(form.lists)
   record_quiet_hours(edit roster, form.quiet_hours)
+  prove form.can_apply(form.quiet_hours)
+  prove every key: Text { roster.audience.has(key) == form.has_listed(key) }
   record_opt_outs(edit roster, form.opt_outs, starts_at)
+  prove form.can_apply(form.opt_outs)
+  prove every key, person in roster.audience {
+    not person.has_consented and (person.opts_out_at is none or is_named(key, form.opt_outs.keys()))
+  }
+
   record_consent(edit roster.audience, form.night_consent else [])
   reserved = find_reserved(roster.audience, form.reserved else [], form.cap)
 
