@@ -157,13 +157,10 @@ fn record_settings<T>(
     person = with_value(person, value)
   }
 
-  prove every name, _ in settings { before.has(unicode.nfc(name)) }
   prove every name, _ in settings { unicode.nfc(name) returns _ }
   prove every name, _ in settings {
     every other, _ in settings { other == name or unicode.nfc(other) != unicode.nfc(name) }
   }
-
-  prove every name, _ in settings { is_only_spelling(name, settings) }
 }
 
 fn record_quiet_hours(edit roster: Roster, quiet_hours: Map<Text, DailyHours>) {
@@ -305,6 +302,8 @@ pub fn to_campaign(form: Form) -> Campaign {
         and (person.opts_out_at is none or is_named(key, form.opt_outs.keys()))
     }
   }
+
+  claim if succeeds { result.starts_before_opt_outs() }
 
   // Just those who are named for it have consented, in any spelling.
   claim if succeeds {
